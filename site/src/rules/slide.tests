@@ -1,0 +1,52 @@
+import ./contact { Rock }
+import ./fixtures { east_ridge, square, west_ridge }
+import ./geometry { xy }
+
+// Slides east from (x, 300) at 4 units a tick, which skims 128 units of water.
+fn slide_east(lagoon: Lagoon, others: [Perch] = [], x: F64 = 200.0) -> Stop {
+  var slide = Slide { point: xy(x, 300), velocity: xy(480, 0), momentum: Momentum { x: 480_000 } }
+  loop {
+    if slide.advance(lagoon, others) is some(stop) { return stop }
+  }
+}
+
+test "a penguin skims a narrow gap, and stops at the ridge beyond it" {
+  stop = slide_east(Lagoon { floes: [square(200, 300), square(520, 300, [east_ridge])] })
+  expect stop.hit == Hit { obstacle: :ridge, floe: 1 } and stop.perch?.floe == 1
+  expect stop.point.x.is_near(584.0, 0.01)
+}
+
+test "it falls into a gap that's too wide" {
+  stop = slide_east(Lagoon { floes: [square(202, 300), square(540, 300, [east_ridge])] })
+  expect stop.hit is none and stop.perch is none
+  expect stop.point.x.is_near(432.0, 0.01)
+}
+
+test "it crosses a bare floe without stopping, and can skim again after it" {
+  floes = [square(200, 300), square(500, 300), square(800, 300, [east_ridge])]
+  expect slide_east(Lagoon { floes }).perch?.floe == 2
+}
+
+test "another penguin stops it, unless that stands out of its way" {
+  lagoon = Lagoon { floes: [square(200, 300), square(450, 300)] }
+  stop = slide_east(lagoon, [Perch { floe: 1, spot: xy(0, 30) }])
+  expect stop.hit == Hit { obstacle: :penguin, floe: 1 } and stop.perch?.floe == 1
+  expect slide_east(lagoon, [Perch { floe: 1, spot: xy(0, 35) }]).perch is none
+}
+
+test "a ridge that faces it across a gap drops it in the water" {
+  stop = slide_east(Lagoon { floes: [square(200, 300), square(480, 300, [west_ridge])] })
+  expect stop.hit == Hit { obstacle: :ridge, floe: 1 } and stop.perch is none
+}
+
+test "a ridge at its back doesn't hold it" {
+  stop = slide_east(Lagoon { floes: [square(200, 300, [west_ridge, east_ridge])] }, x: 120.0)
+  expect stop.point.x.is_near(264.0, 0.01)
+}
+
+test "a rock or the slush ends a skim early" {
+  floes = [square(200, 300), square(520, 300, [east_ridge])]
+  expect slide_east(Lagoon { floes, rocks: [Rock { center: xy(370, 300), radius: 20 }] }).perch
+    is none
+  expect slide_east(Lagoon { floes: [square(1080, 300)] }, x: 1082.0).point.x.is_near(1202.0, 0.01)
+}
