@@ -77,9 +77,12 @@ pub fn Floe.drift(edit self) {
 
   // This needs no sine or cosine, whose last digits may differ between browsers.
   @facing = (@facing + @facing.perpendicular() * (@spin * tick_seconds)).normalize_or_zero()
+  @momentum = Momentum.nearest_to(@momentum.vector() * speed_kept_per_tick)
+  @spin *= speed_kept_per_tick
+}
 
-  rim_speed = @velocity().length() + @spin.abs() * @radius
-  kept = if rim_speed < least_speed { 0.0 } else { speed_kept_per_tick }
-  @momentum = Momentum.nearest_to(@momentum.vector() * kept)
-  @spin *= kept
+pub fn Floe.stop_if_slow(edit self) {
+  if @velocity().length() + @spin.abs() * @radius >= least_speed { return }
+  @momentum = Momentum {}
+  @spin = 0.0
 }

@@ -37,6 +37,10 @@ pub fn Lagoon.flow(edit self) {
   }
 }
 
+pub fn Lagoon.stop_slow_ice(edit self) {
+  for edit floe in @floes { floe.stop_if_slow() }
+}
+
 // Moves the ice on by one tick.
 pub fn Lagoon.drift(edit self) {
   for edit floe in @floes { floe.drift() }

@@ -4,7 +4,11 @@ import ./fixtures { square }
 fn after_push(take lagoon: Lagoon) -> Lagoon {
   center = lagoon.floes[0].center
   lagoon.floes[0].shove(Momentum { x: 1_360_000 }, center)
-  while not lagoon.is_still() { lagoon.drift() }
+  while not lagoon.is_still() {
+    lagoon.drift()
+    lagoon.stop_slow_ice()
+  }
+
   lagoon
 }
 

@@ -1,0 +1,205 @@
+// The game's three rules: each launch recoils, each swim costs a turn, and the family is gathered
+// when it stands on one floe.
+import ./aim { Aim }
+import ./family { Penguin, Perch }
+import ./floe { tick_seconds }
+import ./geometry { Vector, distance }
+import ./lagoon { Lagoon }
+import ./landing { Landing, nearest_free_landing }
+import ./slide { Slide, Stop }
+
+// The currents run for this long after each launch, so the ice waits while the player thinks.
+const current_ticks = 90
+
+const swim_speed = 260.0
+pub const climb_ticks = 36
+
+// A penguin that falls in treads water until the ice stops, and then swims for an edge.
+pub type Motion =
+  | standing
+  | sliding(Slide)
+  | treading(point: Vector)
+  | swimming(point: Vector, landing: Landing)
+  | climbing(ticks: Int, landing: Landing)
+
+pub fn Motion.is_wet(self) -> Bool { self is :treading(_) | :swimming(_, _) | :climbing(_, _) }
+
+pub type Event = stopped(Stop) | climbed_out
+
+pub type Game {
+  pub readonly lagoon: Lagoon,
+  pub readonly penguins: List<Penguin>,
+  // This is the penguin that was launched last. All the others are standing.
+  pub readonly mover: Int = 0,
+  pub readonly motion: Motion = :standing,
+  pub readonly is_at_rest: Bool = true,
+  ticks_since_launch: Int = 0,
+  pub readonly launches: Int = 0,
+  pub readonly swims: Int = 0,
+}
+  // No turn ends with a penguin left sliding or in the water.
+  claim if @is_at_rest { @motion is :standing }
+
+pub fn Game.new(take lagoon: Lagoon, take penguins: List<Penguin>) -> Game {
+  Game { lagoon, penguins }
+}
+
+pub fn Game.turns(self) -> Int { @launches + @swims }
+
+pub fn Game.motion_of(self, penguin: Int) -> Motion {
+  if penguin == @mover { @motion } else { :standing }
+}
+
+pub fn Game.point_of(self, penguin: Int) -> Vector {
+  match @motion_of(penguin) {
+    :standing => @penguins[penguin].perch.point(@lagoon.floes)
+    :sliding(slide) => slide.point
+    :treading(point) | :swimming(point, _) => point
+    :climbing(ticks, landing) =>
+      landing.water.mix(landing.perch.point(@lagoon.floes), F64(ticks) / F64(climb_ticks))
+  }
+}
+
+pub fn Game.is_gathered(self) -> Bool {
+  claim result
+    == (@motion is :standing and every a in @penguins {
+      every b in @penguins { a.perch.floe == b.perch.floe }
+    })
+
+  @motion is :standing and @penguins.all(penguin => penguin.perch.floe == @penguins[0].perch.floe)
+}
+
+pub fn Game.can_launch(self) -> Bool { @is_at_rest and not @is_gathered() }
+
+// Returns false, and does nothing, if the last turn is still playing out or the game is won.
+pub fn Game.launch(edit self, aim: Aim) -> Bool {
+  require 0 <= aim.penguin < @penguins.size
+
+  spec launched = (old @penguins)[aim.penguin]
+  spec before = old @lagoon.floes
+  spec under = launched.perch.floe
+  claim result == (old @is_at_rest and not old @is_gathered())
+  claim if result { @turns() == old @turns() + 1 } else { identical(self, old self) }
+
+  // The penguin gets the push that was aimed, and its floe gets an equal and opposite one.
+  claim if result {
+    @mover == aim.penguin
+      and @motion is :sliding(slide)
+      and slide.momentum == aim.push(launched.member)
+      and @lagoon.floes[under].momentum.x == before[under].momentum.x - slide.momentum.x
+      and @lagoon.floes[under].momentum.y == before[under].momentum.y - slide.momentum.y
+  }
+
+  // No other ice is disturbed, and nobody is lost or moved.
+  claim every i in 0..before.size { i == under or identical(@lagoon.floes[i], before[i]) }
+  claim identical(@penguins, old @penguins)
+
+  if not @can_launch() { return false }
+  Penguin { member, perch } = @penguins[aim.penguin]
+  point = perch.point(@lagoon.floes)
+  push = aim.push(member)
+  @lagoon.floes[perch.floe].shove(push.opposite(), point)
+  @mover = aim.penguin
+  @motion = :sliding(Slide { point, velocity: push.vector() / member.mass, momentum: push })
+  @is_at_rest = false
+  @ticks_since_launch = 0
+  @launches += 1
+  true
+}
+
+pub fn Game.tick(edit self) -> Event? {
+  // Falling in costs exactly one turn, and nothing else that happens after a launch costs any.
+  spec was_dry = not old @motion.is_wet()
+  claim @turns() == old @turns() + (if was_dry and @motion.is_wet() { 1 } else { 0 })
+
+  // Only a slide ends in the water, and only a launch starts a slide. So nobody pays twice.
+  claim if (was_dry and @motion.is_wet()) or @motion is :sliding(_) { (old @motion) is :sliding(_) }
+
+  // However the ice moves, the rest of the family keeps its footing.
+  claim @penguins.size == old @penguins.size and @mover == old @mover
+  claim every i in 0..@penguins.size { i == @mover or identical(@penguins[i], (old @penguins)[i]) }
+
+  if @is_at_rest { return none }
+  match @motion {
+    :sliding(slide) => {
+      stop = @slide_on(slide)
+      @move_ice()
+      return stop.map(it => Event.stopped(it))
+    }
+    :treading(point) => if @has_ice_stopped() { @head_for_edge(point) } else { @move_ice() }
+    :swimming(point, landing) => @motion = after_stroke(point, landing)
+    :climbing(ticks, landing) if ticks < climb_ticks => @motion = :climbing(ticks + 1, landing)
+    :climbing(_, landing) => {
+      @stand_on(landing.perch)
+      return :climbed_out
+    }
+    :standing => if @has_ice_stopped() { @is_at_rest = true } else { @move_ice() }
+  }
+
+  none
+}
+
+fn Game.slide_on(edit self, take slide: Slide) -> Stop? {
+  proved require not @is_at_rest
+
+  // The floe whose ridge or penguin stops a slide gets all of its momentum.
+  spec before = old @lagoon.floes
+  claim if result is some(stop) and stop.hit is some(hit) {
+    @lagoon.floes[hit.floe].momentum.x == before[hit.floe].momentum.x + old slide.momentum.x
+      and @lagoon.floes[hit.floe].momentum.y == before[hit.floe].momentum.y + old slide.momentum.y
+  }
+
+  stop = slide.advance(@lagoon, @other_perches()) else {
+    @motion = :sliding(slide)
+    return none
+  }
+
+  if stop.hit is some(hit) { @lagoon.floes[hit.floe].shove(slide.momentum, stop.point) }
+  if stop.perch is some(perch) {
+    @stand_on(perch)
+  } else {
+    @motion = :treading(stop.point)
+    @swims += 1
+  }
+
+  stop
+}
+
+fn Game.stand_on(edit self, perch: Perch) {
+  @penguins[@mover].perch = perch
+  @motion = :standing
+}
+
+// If no edge at all is free, the penguin goes back to where it stood, which nobody can have taken.
+fn Game.head_for_edge(edit self, point: Vector) {
+  proved require not @is_at_rest
+
+  perch = @penguins[@mover].perch
+  start = perch.point(@lagoon.floes)
+  way_back = Landing { water: start, edge: start, perch }
+  @motion = :swimming(point, nearest_free_landing(@lagoon, @other_perches(), point) else way_back)
+}
+
+fn after_stroke(point: Vector, landing: Landing) -> Motion {
+  stroke = swim_speed * tick_seconds
+  if distance(point, landing.water) <= stroke { return :climbing(0, landing) }
+  :swimming(point + (landing.water - point).normalize_or_zero() * stroke, landing)
+}
+
+fn Game.other_perches(self) -> List<Perch> {
+  var perches = @penguins.map(penguin => penguin.perch)
+  perches.remove(@mover)
+  perches
+}
+
+fn Game.is_current_running(self) -> Bool {
+  @ticks_since_launch < current_ticks and not @lagoon.currents.is_empty()
+}
+
+fn Game.has_ice_stopped(self) -> Bool { @lagoon.is_still() and not @is_current_running() }
+
+fn Game.move_ice(edit self) {
+  if @is_current_running() { @lagoon.flow() } else { @lagoon.stop_slow_ice() }
+  @lagoon.drift()
+  @ticks_since_launch += 1
+}
