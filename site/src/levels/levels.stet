@@ -1,0 +1,4 @@
+import ./level { Level }
+import ./morning
+
+pub const levels: List<Level> = morning.levels
