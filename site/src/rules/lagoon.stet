@@ -6,6 +6,7 @@ import ./momentum { Momentum }
 
 pub const width = 1200.0
 pub const height = 680.0
+pub const middle = xy(width / 2.0, height / 2.0)
 
 // Beyond this is slush, which stops a floe but won't carry a penguin.
 pub const shore = Outline([xy(0, 0), xy(width, 0), xy(width, height), xy(0, height)])

@@ -1,0 +1,66 @@
+// The canvases, which fill the window, and the loop that keeps them up to date.
+import browser
+import ./levels/levels { levels }
+import ./picture/backdrop { draw_backdrop }
+import ./picture/camera { Camera }
+import ./picture/ice { draw_ice }
+import ./picture/palette { palette_of }
+import ./picture/pen { Pen }
+import ./rules/geometry { xy }
+
+// More pixels than this cost time, and nobody can see them.
+const sharpest_ratio = 2.0
+
+var window_size = Window.size()
+live camera = Camera(@window_size.0, @window_size.1)
+
+task follow_window {
+  loop {
+    await Window.wait_for(["resize"])
+    @window_size = Window.size()
+  }
+}
+
+pub view Stage() {
+  // A new key replaces the canvas, so it's painted again.
+  <canvas
+    key="{@window_size.0} {@window_size.1}"
+    aria-hidden="true"
+    on.mount={paint_backdrop(element)}
+  ></canvas>
+  <canvas id="lagoon" role="img" aria-label="The lagoon" on.mount={await animate(element)}></canvas>
+}
+
+fn paint_backdrop(canvas: HTMLCanvasElement) {
+  pen = canvas.get_context("2d") else return
+  prepare(pen)
+  draw_backdrop(pen, @camera, palette_of(levels[0].sky))
+}
+
+fn animate(canvas: HTMLCanvasElement) {
+  pen = canvas.get_context("2d") else return
+  loop {
+    now = await Window.next_frame()
+    prepare(pen)
+    draw_ice(pen, @camera, palette_of(levels[0].sky), levels[0].lagoon, now / 1000.0)
+  }
+}
+
+// Fits a canvas to the window, wipes it, and sets its pen to draw in the lagoon's coordinates.
+fn prepare(pen: Pen) {
+  ratio = min(window.device_pixel_ratio, sharpest_ratio)
+  width = (@camera.size.x * ratio).to_int_clamped()
+  height = (@camera.size.y * ratio).to_int_clamped()
+  canvas = pen.canvas
+  if canvas.width != width { canvas.width = width }
+  if canvas.height != height { canvas.height = height }
+  pen.reset_transform()
+  pen.clear_rect(0, 0, width, height)
+
+  origin = @camera.pixel_of(xy(0, 0)) * ratio
+  pen.translate(origin.x, origin.y)
+  pen.rotate(@camera.angle())
+  pen.scale(@camera.scale * ratio, @camera.scale * ratio)
+  pen.line_cap = :round
+  pen.line_join = :round
+}
