@@ -22,3 +22,8 @@ pub fn is_snow_at(tab: BrowserTab, x: F64, y: F64) -> Bool {
   color = color_at(tab, x, y)
   color.a == 255 and color.r > 190 and color.g > 200 and color.b > 200
 }
+
+// Whether Mabel is drawn standing at a point, going by her red scarf.
+pub fn is_mabel_at(tab: BrowserTab, x: F64, y: F64) -> Bool {
+  color_at(tab, x, y - 20.0) == TestColor { r: 240, g: 72, b: 94, a: 255 }
+}

@@ -6,6 +6,7 @@ import ./picture/camera { Camera }
 import ./picture/ice { draw_ice }
 import ./picture/palette { palette_of }
 import ./picture/pen { Pen }
+import ./picture/penguins { draw_penguins }
 import ./rules/geometry { xy }
 
 // More pixels than this cost time, and nobody can see them.
@@ -43,6 +44,7 @@ fn animate(canvas: HTMLCanvasElement) {
     now = await Window.next_frame()
     prepare(pen)
     draw_ice(pen, @camera, palette_of(levels[0].sky), levels[0].lagoon, now / 1000.0)
+    draw_penguins(pen, @camera, levels[0].start(), now / 1000.0)
   }
 }
 

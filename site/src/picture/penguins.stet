@@ -1,0 +1,84 @@
+// The family, each in the pose that suits what it's doing.
+import browser
+import math { pi }
+import ../rules/family { Member }
+import ../rules/game { Game, climb_ticks }
+import ../rules/slide { Slide, skim_ticks }
+import ./camera { Camera }
+import ./figure { Pose, draw_head, draw_prone, draw_upright }
+import ./pen { Pen, angle_of, fill_oval, placed }
+
+const shadow = "rgb(20 60 110 / 0.22)"
+
+pub fn draw_penguins(pen: Pen, camera: Camera, game: Game, seconds: F64) {
+  far_to_near =
+    List.filled_by(game.penguins.size, i => i).sorted_by(i => game.point_of(i).dot(camera.down()))
+
+  // Each has its own clock, so that they don't blink and sway in step.
+  for index in far_to_near {
+    draw_penguin(pen, camera, game, index, seconds + F64(index) * 1.37)
+  }
+}
+
+fn draw_penguin(pen: Pen, camera: Camera, game: Game, index: Int, seconds: F64) {
+  member = game.penguins[index].member
+  point = game.point_of(index)
+  upright = -camera.angle()
+  is_under_ice = game.lagoon.floe_at(point) is not none
+  match game.motion_of(index) {
+    :standing if game.is_gathered() =>
+      placed(pen, point, upright, () => draw_cheering(pen, member, seconds))
+    :standing => placed(pen, point, upright, () => draw_waiting(pen, member, seconds))
+    :sliding(slide) => draw_sliding(pen, camera, member, slide, seconds)
+    :treading(_) => placed(pen, point, upright, () => {
+      if is_under_ice { pen.global_alpha = 0.2 }
+      draw_treading(pen, member, seconds)
+    })
+    :swimming(_, landing) => placed(pen, point, angle_of(landing.water - point), () => {
+      pen.global_alpha = if is_under_ice { 0.15 } else { 0.6 }
+      draw_prone(pen, member, (seconds * 18.0).sin())
+    })
+    :climbing(ticks, _) => placed(pen, point, upright, () => {
+      draw_hopping(pen, member, Pose { flap: 1.2 }, 20.0 * arch(ticks, climb_ticks))
+    })
+  }
+}
+
+// Rises from 0 to 1 and falls back, as the ticks go by.
+fn arch(ticks: Int, of: Int) -> F64 { (pi * F64(ticks) / F64(of)).sin() }
+
+fn draw_waiting(pen: Pen, member: Member, seconds: F64) {
+  pose = Pose {
+    gaze: (3.0 * (seconds * 0.6).sin()).clamp(-1.0, 1.0),
+    flap: 0.08 * (seconds * 2.2).sin(),
+    is_blinking: seconds.floor_mod(4.3) > 4.17,
+  }
+
+  pen.rotate(0.035 * (seconds * 1.7).sin())
+  draw_hopping(pen, member, pose, 0)
+}
+
+fn draw_cheering(pen: Pen, member: Member, seconds: F64) {
+  pose = Pose { flap: 1.3 + 0.6 * (seconds * 14.0).sin() }
+  draw_hopping(pen, member, pose, 14.0 * (seconds * 5.0).sin().abs())
+}
+
+fn draw_hopping(pen: Pen, member: Member, pose: Pose, height: F64) {
+  fill_oval(pen, 0, 9, 19, 7, shadow)
+  pen.translate(0, -height)
+  draw_upright(pen, member, pose)
+}
+
+fn draw_sliding(pen: Pen, camera: Camera, member: Member, slide: Slide, seconds: F64) {
+  angle = angle_of(slide.velocity)
+  lift = camera.down() * (-20.0 * arch(slide.ticks_over_water, skim_ticks))
+  placed(pen, slide.point + camera.down() * 5.0, angle, () => fill_oval(pen, -5, 0, 27, 14, shadow))
+  placed(pen, slide.point + lift, angle, () => draw_prone(pen, member, (seconds * 30.0).sin()))
+}
+
+fn draw_treading(pen: Pen, member: Member, seconds: F64) {
+  bob = (seconds * 6.0).sin()
+  fill_oval(pen, 0, 7, 22.0 + 2.0 * bob, 9.0 + bob, "rgb(255 255 255 / 0.4)")
+  pen.translate(0, 24.0 + 1.5 * bob)
+  draw_head(pen, member, Pose { gaze: (seconds * 5.0).sin() })
+}
