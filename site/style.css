@@ -2,6 +2,75 @@
 
 @palette { color: #2f8fd0 }
 
+:root {
+  --font-sans: ui-rounded, "SF Pro Rounded", "Nunito", "Segoe UI", system-ui, sans-serif;
+  --radius: 12px;
+  --gold: #ffc94a;
+  --pale: #b5d9f0;
+}
+
 body { background: #0a2a4a; }
 
 canvas { position: fixed; inset: 0; width: 100%; height: 100%; }
+#lagoon { touch-action: none; user-select: none; cursor: crosshair; outline: none; }
+#lagoon.grabbable { cursor: grab; }
+
+/* The bars */
+
+.glass {
+  background: rgb(8 24 48 / 0.84);
+  border: 1px solid rgb(255 255 255 / 0.14);
+  border-radius: 18px;
+  box-shadow: 0 6px 24px rgb(0 10 30 / 0.3);
+  color: white;
+  pointer-events: auto;
+}
+
+.top-bar {
+  position: fixed;
+  inset: 10px 12px auto;
+  display: flex;
+  gap: 8px;
+  pointer-events: none;
+}
+
+.top-bar hgroup { display: grid; gap: 0; align-content: center; margin: 0; padding: 6px 18px; }
+.top-bar h1, .tally dt {
+  margin: 0;
+  color: var(--pale);
+  font-size: 0.68rem;
+  font-weight: 600;
+  letter-spacing: 0.09em;
+  line-height: 1.4;
+  text-transform: uppercase;
+  white-space: nowrap;
+}
+#level, .tally dd { margin: 0; color: white; font-size: 1.2rem; font-weight: 700; line-height: 1.25; white-space: nowrap; }
+
+.tally { display: flex; gap: 18px; align-items: center; margin: 0; padding: 6px 18px; text-align: center; }
+.tally div { display: block; }
+.tally dd.over { color: #ffa98f; }
+
+.tools { display: flex; align-items: center; margin-left: auto; padding: 6px; }
+
+.bottom-bar {
+  position: fixed;
+  inset: auto 12px 10px;
+  display: flex;
+  gap: 6px 16px;
+  align-items: center;
+  max-width: 68rem;
+  min-height: 56px;
+  margin: 0 auto;
+  padding: 6px 10px;
+}
+
+.family { display: flex; gap: 2px; }
+.family button { gap: 6px; padding-inline: 10px; }
+.family [aria-pressed="true"] { background: rgb(255 255 255 / 0.18); color: white; }
+.scarf { flex: none; width: 11px; height: 11px; border-radius: 50%; }
+
+#message { flex: 1; margin: 0; font-size: 1rem; line-height: 1.3; text-align: center; text-wrap: balance; }
+
+.go { padding-inline: 20px; border: 0; background: var(--gold); color: #2b1d00; font-weight: 700; }
+.go:disabled { background: rgb(255 255 255 / 0.14); color: white; }

@@ -4,18 +4,41 @@ import test_tabs { BrowserTab, TestColor, css, open_blank_tab, wait }
 // In a window of this size a pixel is one unit of the lagoon, whose north shore is 110 pixels down.
 const north_shore = 110.0
 
-pub fn open_game() -> BrowserTab {
+pub const lagoon = css("#lagoon")
+
+pub fn open_game(is_touch: Bool = false) -> BrowserTab {
   tab = open_blank_tab()
   tab.resize(1200, 900)
   tab.set_frame_rate(5)
+  if is_touch { tab.add_touch_screen() }
   tab.visit("/")
   tab
+}
+
+pub fn point_at(tab: BrowserTab, x: F64, y: F64) { tab.point_at(lagoon, x, y + north_shore) }
+
+// Drags between two points of the lagoon, and doesn't let go.
+pub fn drag(tab: BrowserTab, from_x: F64, from_y: F64, to_x: F64, to_y: F64) {
+  point_at(tab, from_x, from_y)
+  tab.pointer_down()
+  point_at(tab, to_x, to_y)
+}
+
+// Waits long enough for a turn to play out.
+pub fn settle() { wait(5s) }
+
+pub fn text(tab: BrowserTab, selector: Str) -> Text { tab.texts(css(selector)).join(" | ") }
+
+pub fn message(tab: BrowserTab) -> Text { text(tab, "#message") }
+
+pub fn turns(tab: BrowserTab) -> Int {
+  text(tab, "#turns").to_int() else panic("no turns are shown")
 }
 
 // What the next frame draws at a point of the lagoon.
 pub fn color_at(tab: BrowserTab, x: F64, y: F64) -> TestColor {
   wait(200ms)
-  tab.color_at(css("#lagoon"), x, y + north_shore)
+  tab.color_at(lagoon, x, y + north_shore)
 }
 
 pub fn is_snow_at(tab: BrowserTab, x: F64, y: F64) -> Bool {

@@ -1,6 +1,8 @@
 // The canvases, which fill the window, and the loop that keeps them up to date.
 import browser
-import ./levels/levels { levels }
+import ./play
+import ./pointer
+import ./words { describe_lagoon }
 import ./picture/backdrop { draw_backdrop }
 import ./picture/camera { Camera }
 import ./picture/ice { draw_ice }
@@ -12,8 +14,12 @@ import ./rules/geometry { xy }
 // More pixels than this cost time, and nobody can see them.
 const sharpest_ratio = 2.0
 
+// A hidden tab gets no frames, so a long gap counts as a short one.
+const longest_frame_seconds = 0.25
+
 var window_size = Window.size()
 live camera = Camera(@window_size.0, @window_size.1)
+live palette = palette_of(play.level.sky)
 
 task follow_window {
   loop {
@@ -25,27 +31,44 @@ task follow_window {
 pub view Stage() {
   // A new key replaces the canvas, so it's painted again.
   <canvas
-    key="{@window_size.0} {@window_size.1}"
+    key="{@window_size.0} {@window_size.1} {play.level.sky.name}"
     aria-hidden="true"
     on.mount={paint_backdrop(element)}
   ></canvas>
-  <canvas id="lagoon" role="img" aria-label="The lagoon" on.mount={await animate(element)}></canvas>
+  <canvas
+    id="lagoon"
+    role="img"
+    aria-label={describe_lagoon(play.game)}
+    class.grabbable={pointer.is_over_penguin}
+    on.pointerdown={pointer.press(event, @camera)}
+    on.pointermove={pointer.move(event, @camera)}
+    on.pointerup={pointer.release(event)}
+    on.pointercancel={pointer.cancel()}
+    on.mount={await animate(element)}
+  ></canvas>
 }
 
 fn paint_backdrop(canvas: HTMLCanvasElement) {
   pen = canvas.get_context("2d") else return
   prepare(pen)
-  draw_backdrop(pen, @camera, palette_of(levels[0].sky))
+  draw_backdrop(pen, @camera, @palette)
 }
 
 fn animate(canvas: HTMLCanvasElement) {
   pen = canvas.get_context("2d") else return
+  var last_frame = await Window.next_frame()
   loop {
-    now = await Window.next_frame()
     prepare(pen)
-    draw_ice(pen, @camera, palette_of(levels[0].sky), levels[0].lagoon, now / 1000.0)
-    draw_penguins(pen, @camera, levels[0].start(), now / 1000.0)
+    draw_scene(pen, last_frame / 1000.0)
+    now = await Window.next_frame()
+    play.advance(min((now - last_frame) / 1000.0, longest_frame_seconds))
+    last_frame = now
   }
+}
+
+fn draw_scene(pen: Pen, seconds: F64) {
+  draw_ice(pen, @camera, @palette, play.game.lagoon, seconds)
+  draw_penguins(pen, @camera, play.game, seconds)
 }
 
 // Fits a canvas to the window, wipes it, and sets its pen to draw in the lagoon's coordinates.

@@ -1,0 +1,50 @@
+// The bars that float above and below the lagoon.
+import icons { Icon }
+import ./picture/figure { scarf_color }
+import ./play
+import ./words { describe_outlook, describe_swim }
+
+live message = if play.outlook is some(outlook) {
+  describe_outlook(play.game, outlook)
+} else {
+  describe_swim(play.game) else play.level.tip
+}
+
+pub view TopBar() {
+  <header class="top-bar">
+    <hgroup class="glass">
+      <h1>"Penguins on Loose Ice"</h1>
+      <p id="level">"{play.level_index + 1}. {play.level.title}"</p>
+    </hgroup>
+    <dl class="glass tally">
+      <div>
+        <dt>"Turns"</dt>
+        <dd id="turns" class.over={play.game.turns() > play.level.par()}>"{play.game.turns()}"</dd>
+      </div>
+      <div><dt>"Par"</dt><dd id="par">"{play.level.par()}"</dd></div>
+    </dl>
+    <div class="glass tools">
+      <button class="ghost" disabled={not play.can_undo} on.click={play.take_back()}>
+        <Icon name={icons.undo_2}/><span>"Undo"</span>
+      </button>
+      <button class="ghost" on.click={play.restart()}>
+        <Icon name={icons.rotate_ccw}/><span>"Restart"</span>
+      </button>
+    </div>
+  </header>
+}
+
+pub view LaunchBar() {
+  <footer class="glass bottom-bar">
+    <div class="family" role="group" aria-label="Penguin to launch">
+      for index, penguin in play.game.penguins key index {
+        <button class="ghost" aria-pressed={index == play.chosen} on.click={play.choose(index)}>
+          <span class="scarf" style.background-color={scarf_color(penguin.member)}></span>
+          {penguin.member.title}
+        </button>
+      }
+    </div>
+    <p id="message" role="status">{@message}</p>
+    <button class="go" disabled={play.outlook is none} on.click={play.launch()}>"Launch"</button>
+  </footer>
+}

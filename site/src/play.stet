@@ -1,0 +1,66 @@
+// The game that's being played, and what the player can do to it.
+import extra/undo
+import ./levels/levels { levels }
+import ./rules/aim { Aim, Heading, Strength }
+import ./rules/floe { tick_seconds }
+import ./rules/forecast { forecast }
+import ./rules/game { Game }
+
+pub var level_index = 0
+pub live level = levels[@level_index]
+
+pub var game = @level.start()
+var history = undo.History<Game>.new()
+pub live can_undo = @history.can_undo()
+
+pub var chosen = 0
+pub var aim: Aim? = none
+pub live outlook = if @aim is some(aim) { forecast(@game, aim) } else { none }
+
+pub live is_won = @game.is_at_rest and @game.is_gathered()
+
+// Time that has passed, but doesn't yet make up a whole tick.
+var spare_seconds = 0.0
+
+pub fn open_level(index: Int) {
+  @level_index = index
+  @game = levels[index].start()
+  @history.clear()
+  choose(0)
+}
+
+pub fn restart() { open_level(@level_index) }
+
+pub fn choose(penguin: Int) {
+  @chosen = penguin
+  @aim = none
+}
+
+pub fn take_aim(heading: Heading, strength: Strength) {
+  if not @game.is_gathered() { @aim = Aim { penguin: @chosen, heading, strength } }
+}
+
+pub fn drop_aim() { @aim = none }
+
+pub fn launch() {
+  aimed = @aim else return
+  before = copy @game
+  if not @game.launch(aimed) { return }
+  @history.record(before)
+  @aim = none
+}
+
+// This also works in the middle of a slide.
+pub fn take_back() {
+  mover = @game.mover
+  if @history.undo(edit @game) { choose(mover) }
+}
+
+pub fn advance(seconds: F64) {
+  if @game.is_at_rest { return }
+  @spare_seconds += seconds
+  while @spare_seconds >= tick_seconds {
+    @spare_seconds -= tick_seconds
+    _ = @game.tick()
+  }
+}

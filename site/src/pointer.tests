@@ -1,0 +1,87 @@
+import test_tabs { wait }
+import ./helpers {
+  drag, is_mabel_at, is_snow_at, lagoon, message, open_game, point_at, settle, turns,
+}
+
+with test_tabs
+
+test "doing what the first tip says gathers the family, and shoves both floes" {
+  tab = open_game()
+  expect message(tab) == "Drag from Mabel toward the blue ridge behind Pip, and let go."
+  expect tab.name_of(lagoon) == "A lagoon of 2 floes, with Mabel on floe 1, Pip on floe 2"
+  drag(tab, 440, 355, 880, 280)
+  expect message(tab) == "Strength 10: Mabel will bring the family together." and turns(tab) == 0
+  tab.pointer_up()
+  settle()
+  expect turns(tab) == 1
+  expect tab.name_of(lagoon) == "A lagoon of 2 floes, with Mabel and Pip on floe 2"
+  expect is_snow_at(tab, 230, 370) and not is_snow_at(tab, 500, 370) and is_snow_at(tab, 930, 320)
+}
+
+test "a short drag is a weak launch, and the swim costs one more turn" {
+  tab = open_game()
+  drag(tab, 440, 355, 500, 370)
+  expect message(tab) == "Strength 1: Mabel will fall in, which costs an extra turn."
+  tab.pointer_up()
+  expect turns(tab) == 1
+  wait(1s)
+  expect message(tab) == "Splash! Mabel swims to the nearest free edge. That's one extra turn."
+  settle()
+  expect turns(tab) == 2
+}
+
+test "dragging back onto the penguin calls the launch off" {
+  tab = open_game()
+  drag(tab, 440, 355, 880, 280)
+  point_at(tab, 460, 380)
+  tab.pointer_up()
+  expect turns(tab) == 0 and tab.is_disabled("Launch")
+}
+
+test "a wobbly tap at the edge of a penguin only chooses it" {
+  tab = open_game()
+  drag(tab, 770, 338, 770, 333)
+  tab.pointer_up()
+  expect turns(tab) == 0 and tab.attribute("Pip", "aria-pressed") == "true"
+}
+
+test "a press on the water only aims, and Launch does the rest, once" {
+  tab = open_game()
+  drag(tab, 440, 200, 440, 200)
+  tab.pointer_up()
+  expect turns(tab) == 0 and message(tab).starts_with("Strength 6: Mabel will fall in")
+  tab.click("Launch")
+  expect turns(tab) == 1 and tab.is_disabled("Launch")
+}
+
+test "a drag that ends while the ice is moving launches nobody, but keeps its aim" {
+  tab = open_game()
+  drag(tab, 440, 355, 440, 200)
+  tab.pointer_up()
+  drag(tab, 770, 385, 1100, 400)
+  tab.pointer_up()
+  settle()
+  expect turns(tab) == 2 and message(tab) == "Strength 10: Pip will stay on this floe."
+}
+
+test "a second finger is ignored, and a touch that's canceled launches nobody" {
+  tab = open_game(is_touch: true)
+  tab.finger_down(lagoon, 440, 465)
+  tab.finger_move(lagoon, 880, 390)
+  tab.finger_down(lagoon, 770, 495, finger: 2)
+  tab.finger_up(finger: 2)
+  expect turns(tab) == 0 and message(tab) == "Strength 10: Mabel will bring the family together."
+  tab.cancel_touch()
+  expect turns(tab) == 0 and tab.is_disabled("Launch")
+}
+
+test "Undo and Restart each put back the ice and the turns, even during a swim" {
+  tab = open_game()
+  drag(tab, 440, 355, 440, 100)
+  tab.pointer_up()
+  wait(1s)
+  expect turns(tab) == 2 and not is_mabel_at(tab, 440, 370)
+  tab.click(each("Undo", "Restart"))
+  wait(1s)
+  expect turns(tab) == 0 and is_mabel_at(tab, 440, 370) and tab.is_disabled("Undo")
+}

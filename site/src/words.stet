@@ -1,0 +1,36 @@
+// What the page says about the game.
+import ./rules/forecast { Forecast }
+import ./rules/game { Game }
+
+pub fn describe_outlook(game: Game, outlook: Forecast) -> Text {
+  name = game.penguins[outlook.aim.penguin].member.title
+  "Strength {outlook.aim.strength}: {name} will {ending(game, outlook)}."
+}
+
+fn ending(game: Game, outlook: Forecast) -> Str {
+  perch = outlook.stop.perch else return "fall in, which costs an extra turn"
+  if outlook.after.is_gathered() { return "bring the family together" }
+  if perch.floe == game.penguins[outlook.aim.penguin].perch.floe { return "stay on this floe" }
+  if outlook.stop.hit?.obstacle == :ridge {
+    "cross, and stop at a ridge"
+  } else {
+    "cross, and be caught"
+  }
+}
+
+// This is none unless somebody is in the water.
+pub fn describe_swim(game: Game) -> Text? {
+  if not game.motion.is_wet() { return none }
+  "Splash! {game.penguins[game.mover].member.title} swims to the nearest free edge. That's one extra turn."
+}
+
+// Who shares a floe with whom, for someone who can't see the picture.
+pub fn describe_lagoon(game: Game) -> Text {
+  var groups = Map<Int, List<Text>>()
+  for penguin in game.penguins {
+    groups.get_or_insert(penguin.perch.floe, []).push(penguin.member.title)
+  }
+
+  places = groups.map((floe, names) => "{names.join(" and ")} on floe {floe + 1}")
+  "A lagoon of {game.lagoon.floes.size} floes, with {places.join(", ")}"
+}
