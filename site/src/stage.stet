@@ -5,6 +5,7 @@ import ./pointer
 import ./words { describe_lagoon }
 import ./picture/backdrop { draw_backdrop }
 import ./picture/camera { Camera }
+import ./picture/guide { draw_chosen_ring, draw_guide }
 import ./picture/ice { draw_ice }
 import ./picture/palette { palette_of }
 import ./picture/pen { Pen }
@@ -68,6 +69,8 @@ fn animate(canvas: HTMLCanvasElement) {
 
 fn draw_scene(pen: Pen, seconds: F64) {
   draw_ice(pen, @camera, @palette, play.game.lagoon, seconds)
+  if play.game.can_launch() { draw_chosen_ring(pen, play.game, play.chosen, seconds) }
+  if play.outlook is some(outlook) { draw_guide(pen, @camera, play.game, outlook) }
   draw_penguins(pen, @camera, play.game, seconds)
 }
 

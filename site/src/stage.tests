@@ -1,5 +1,5 @@
-import test_tabs
-import ./helpers { is_mabel_at, is_snow_at, open_game }
+import test_tabs { TestColor }
+import ./helpers { color_at, drag, is_mabel_at, is_snow_at, open_game, point_at }
 
 with test_tabs
 
@@ -13,4 +13,21 @@ test "each penguin is drawn on its own perch" {
   tab = open_game()
   expect is_mabel_at(tab, 440, 370)
   expect not is_mabel_at(tab, 770, 400) and not is_snow_at(tab, 770, 384)
+}
+
+test "the guide is gold for a dry slide and red for a wet one, with the recoil behind" {
+  gold = TestColor { r: 255, g: 177, b: 0, a: 255 }
+  red = TestColor { r: 255, g: 95, b: 87, a: 255 }
+  blue = TestColor { r: 34, g: 195, b: 230, a: 255 }
+  tab = open_game()
+  drag(tab, 440, 355, 800, 370)
+  expect color_at(tab, 700, 370) == gold and color_at(tab, 340, 370) == blue
+
+  // Pip is in the way, so the line stops short of the ridge.
+  expect is_snow_at(tab, 848, 370)
+
+  // The floe ends near y = 255, and a full launch skims about 150 further.
+  point_at(tab, 440, 50)
+  expect color_at(tab, 440, 190) == red and color_at(tab, 440, 60) != red
+  expect color_at(tab, 440, 470) == blue and is_snow_at(tab, 700, 370)
 }

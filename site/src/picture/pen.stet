@@ -51,6 +51,18 @@ pub fn stroke(pen: Pen, color: Str, width: F64) {
   pen.stroke()
 }
 
+// White text with a colored edge, centered on the origin.
+pub fn draw_label(pen: Pen, text: Str, size: Int, edge_color: Str) {
+  pen.font = "700 {size}px ui-rounded, system-ui, sans-serif"
+  pen.text_align = :center
+  pen.text_baseline = :middle
+  pen.stroke_style = edge_color
+  pen.line_width = 6
+  pen.stroke_text(text, 0, 1)
+  pen.fill_style = "#fff"
+  pen.fill_text(text, 0, 1)
+}
+
 // Draws with the origin moved and turned, and then puts the pen back as it was.
 pub fn placed(pen: Pen, origin: Vector, angle: F64, draw: fn()) {
   pen.save()
