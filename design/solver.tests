@@ -1,0 +1,8 @@
+import /site/src/levels/levels { levels }
+
+test "it finds that the first level takes one turn" {
+  expect shortest_routes(levels[0].start(), 0, 1).is_empty()
+  routes = shortest_routes(levels[0].start(), 3, 1)
+  expect not routes.is_empty()
+  expect routes.all(route => route.game.turns() == 1 and route.game.is_gathered())
+}
