@@ -1,9 +1,9 @@
 // Prints the shortest routes through each level: one for each order of moves, and how many like it
 // were found. Run it with `stet run design/routes.stet --release`.
+import parallel
 import ./solver { Route, shortest_routes }
 import /site/src/levels/level { Level }
 import /site/src/levels/levels { levels }
-import parallel
 
 fn main() {
   for text in parallel.map(levels, level => report(level)) { Console.print(text) }
@@ -18,7 +18,8 @@ fn report(level: Level) -> Text {
 
   var text = "{level.title}\n"
   for order, routes in by_order {
-    aims = routes[routes.size / 2].aims.map(aim => "aim({aim.penguin}, {aim.heading}, {aim.strength})")
+    aims =
+      routes[routes.size / 2].aims.map(aim => "aim({aim.penguin}, {aim.heading}, {aim.strength})")
     text.add("  {order} ({routes.size} found): [{aims.join(", ")}]\n")
   }
 

@@ -6,7 +6,7 @@ import /site/src/rules/game { Game }
 import /site/src/rules/geometry { distance }
 
 const strengths: List<Strength> = [4, 7, 10]
-const degrees_per_step = 3
+const degrees_per_step = 2
 const steps = 360 / degrees_per_step
 
 pub data Route { aims: List<Aim>, game: Game }
@@ -43,17 +43,17 @@ pub fn continuations(route: Route) -> List<Route> {
 fn forgiving_aims(game: Game, penguin: Int, strength: Strength) -> List<Aim> {
   aims = List.filled_by(steps, step => Aim { penguin, heading: step * degrees_per_step, strength })
   ends = aims.map(aim => floe_reached(copy game, aim))
-  var chosen = List<Aim>(), step = 0
-  while step < steps {
-    end = ends[step]
+  var chosen = List<Aim>(), run = 0
+  for step, end in ends {
     if end != ends[(step + 1) % steps] or end != ends[(step - 1).floor_mod(steps)] {
-      step += 1
+      run = 0
       continue
     }
 
     // Crossings matter most, so more of them are kept.
-    chosen.push(aims[step])
-    step += if end is none or end == game.penguins[penguin].perch.floe { 14 } else { 4 }
+    spacing = if end is none or end == game.penguins[penguin].perch.floe { 20 } else { 5 }
+    if run % spacing == 0 { chosen.push(aims[step]) }
+    run += 1
   }
 
   chosen

@@ -6,3 +6,7 @@ test "it finds that the first level takes one turn" {
   expect not routes.is_empty()
   expect routes.all(route => route.game.turns() == 1 and route.game.is_gathered())
 }
+
+test "it finds a narrow opening that lies beside a wide stretch of water" {
+  expect not shortest_routes(levels[1].start(), 2, 1).is_empty()
+}

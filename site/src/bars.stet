@@ -19,9 +19,9 @@ pub view TopBar() {
     <dl class="glass tally">
       <div>
         <dt>"Turns"</dt>
-        <dd id="turns" class.over={play.game.turns() > play.level.par()}>"{play.game.turns()}"</dd>
+        <dd id="turns" class.over={play.game.turns() > play.level.par}>"{play.game.turns()}"</dd>
       </div>
-      <div><dt>"Par"</dt><dd id="par">"{play.level.par()}"</dd></div>
+      <div><dt>"Par"</dt><dd id="par">"{play.level.par}"</dd></div>
     </dl>
     <div class="glass tools">
       <button class="ghost" disabled={not play.can_undo} on.click={play.take_back()}>

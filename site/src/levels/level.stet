@@ -1,11 +1,12 @@
 // A level, and the pieces that one is laid out with.
 import random
-import ../rules/aim { Aim }
+import ../rules/aim { Aim, Heading, Strength }
+import ../rules/contact { Rock }
 import ../rules/family { Member, Penguin, Perch }
 import ../rules/floe { Floe }
 import ../rules/game { Game }
 import ../rules/geometry { Outline, Segment, Vector, direction, xy }
-import ../rules/lagoon { Lagoon }
+import ../rules/lagoon { Current, Lagoon }
 
 pub table Sky | title: Str {
   day         | "Morning"
@@ -13,19 +14,18 @@ pub table Sky | title: Str {
   night       | "Aurora"
 }
 
-// `route` is the best known way to gather the family. It has no swims, and it sets the par.
+// `route` gathers the family in `par` turns. design/routes.stet searches for such routes.
 pub data Level {
   title: Text,
   tip: Text,
   sky: Sky,
   lagoon: Lagoon,
   penguins: List<Penguin>,
+  par: Int,
   route: List<Aim>,
 }
 
 pub fn Level.start(self) -> Game { Game(@lagoon, @penguins) }
-
-pub fn Level.par(self) -> Int { @route.size }
 
 // The eight sides of a floe, clockwise from the east.
 pub type Compass = e | se | s | sw | w | nw | n | ne
@@ -50,4 +50,14 @@ fn inland(corner: Vector) -> Vector { corner - corner.normalize_or_zero() * ridg
 // `x` and `y` are measured from the floe's center.
 pub fn penguin(member: Member, floe: Int, x: F64, y: F64) -> Penguin {
   Penguin { member, perch: Perch { floe, spot: xy(x, y) } }
+}
+
+pub fn rock(x: F64, y: F64, radius: F64) -> Rock { Rock { center: xy(x, y), radius } }
+
+pub fn current(from: Vector, to: Vector) -> Current {
+  Current { path: Segment { from, to }, reach: 90 }
+}
+
+pub fn aim(index: Int, heading: Heading, strength: Strength) -> Aim {
+  Aim { penguin: index, heading, strength }
 }
