@@ -7,9 +7,11 @@
   --radius: 12px;
   --gold: #ffc94a;
   --pale: #b5d9f0;
+  --below-top-bar: 76px;
 }
 
 body { background: #0a2a4a; }
+dialog { background: #0c2140; }
 
 canvas { position: fixed; inset: 0; width: 100%; height: 100%; }
 #lagoon { touch-action: none; user-select: none; cursor: crosshair; outline: none; }

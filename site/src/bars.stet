@@ -10,7 +10,7 @@ live message = if play.outlook is some(outlook) {
   describe_swim(play.game) else play.level.tip
 }
 
-pub view TopBar() {
+pub view TopBar(on.browse) {
   <header class="top-bar">
     <hgroup class="glass">
       <h1>"Penguins on Loose Ice"</h1>
@@ -24,14 +24,21 @@ pub view TopBar() {
       <div><dt>"Par"</dt><dd id="par">"{play.level.par}"</dd></div>
     </dl>
     <div class="glass tools">
-      <button class="ghost" disabled={not play.can_undo} on.click={play.take_back()}>
-        <Icon name={icons.undo_2}/><span>"Undo"</span>
-      </button>
-      <button class="ghost" on.click={play.restart()}>
-        <Icon name={icons.rotate_ccw}/><span>"Restart"</span>
-      </button>
+      <Tool
+        label="Undo"
+        icon={icons.undo_2}
+        disabled={not play.can_undo}
+        on.click={play.take_back()}
+      />
+      <Tool label="Restart" icon={icons.rotate_ccw} on.click={play.restart()}/>
+      <Tool label="Levels" icon={icons.layout_grid} on.click={on.browse()}/>
     </div>
   </header>
+}
+
+// A narrow window shows only the icon.
+view Tool(label: Str, icon: icons.Drawing, ...button) {
+  <button class="ghost" aria-label={label} ...><Icon name={icon}/><span>{label}</span></button>
 }
 
 pub view LaunchBar() {

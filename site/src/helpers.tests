@@ -27,6 +27,18 @@ pub fn drag(tab: BrowserTab, from_x: F64, from_y: F64, to_x: F64, to_y: F64) {
 // Waits long enough for a turn to play out.
 pub fn settle() { wait(5s) }
 
+// Plays a whole turn by dragging.
+pub fn slide(tab: BrowserTab, from_x: F64, from_y: F64, to_x: F64, to_y: F64) {
+  drag(tab, from_x, from_y, to_x, to_y)
+  tab.pointer_up()
+  settle()
+}
+
+pub fn open_level(tab: BrowserTab, number: Int) {
+  tab.click("Levels")
+  tab.click(css("#level-{number}"))
+}
+
 pub fn text(tab: BrowserTab, selector: Str) -> Text { tab.texts(css(selector)).join(" | ") }
 
 pub fn message(tab: BrowserTab) -> Text { text(tab, "#message") }

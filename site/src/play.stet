@@ -1,12 +1,13 @@
 // The game that's being played, and what the player can do to it.
 import extra/undo
 import ./levels/levels { levels }
+import ./progress
 import ./rules/aim { Aim, Heading, Strength }
 import ./rules/floe { tick_seconds }
 import ./rules/forecast { forecast }
 import ./rules/game { Game }
 
-pub var level_index = 0
+pub var level_index = progress.first_level_left() else 0
 pub live level = levels[@level_index]
 
 pub var game = @level.start()
@@ -61,6 +62,8 @@ pub fn advance(seconds: F64) {
   @spare_seconds += seconds
   while @spare_seconds >= tick_seconds {
     @spare_seconds -= tick_seconds
-    _ = @game.tick()
+    if @game.tick() is not none and @game.is_gathered() {
+      progress.record_win(@level, @game.turns())
+    }
   }
 }

@@ -19,7 +19,7 @@ const sharpest_ratio = 2.0
 const longest_frame_seconds = 0.25
 
 var window_size = Window.size()
-live camera = Camera(@window_size.0, @window_size.1)
+pub live camera = Camera(@window_size.0, @window_size.1)
 live palette = palette_of(play.level.sky)
 
 task follow_window {

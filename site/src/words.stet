@@ -24,6 +24,21 @@ pub fn describe_swim(game: Game) -> Text? {
   "Splash! {game.penguins[game.mover].member.title} swims to the nearest free edge. That's one extra turn."
 }
 
+pub fn describe_result(game: Game, par: Int) -> Text {
+  swims = if game.swims == 0 {
+    "and nobody got wet"
+  } else {
+    "counting {game.swims.with_noun("swim")}"
+  }
+
+  "{game.turns().with_noun("turn")}, {swims}. {verdict(game.turns(), par)}"
+}
+
+fn verdict(turns: Int, par: Int) -> Text {
+  if turns < par { return "You beat the par of {par}!" }
+  if turns == par { "That's par." } else { "It can be done in {par}." }
+}
+
 // Who shares a floe with whom, for someone who can't see the picture.
 pub fn describe_lagoon(game: Game) -> Text {
   var groups = Map<Int, List<Text>>()

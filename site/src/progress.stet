@@ -1,0 +1,19 @@
+// What the player has achieved, which is kept in the browser.
+import storage
+import ./levels/level { Level }
+import ./levels/levels { levels }
+import ./rules/score { Bests, stars_for }
+
+live bests = storage.slot("bests", Bests {})
+
+pub live total_stars = levels.sum(level => stars_of(level))
+
+pub fn best_of(level: Level) -> Int? { @bests.value.turns.get(level.title) }
+
+pub fn stars_of(level: Level) -> Int {
+  best_of(level).map(turns => stars_for(turns, level.par)) else 0
+}
+
+pub fn first_level_left() -> Int? { levels.find_where(level => best_of(level) is none) }
+
+pub fn record_win(level: Level, turns: Int) { @bests.change(it => it.record(level.title, turns)) }

@@ -1,0 +1,27 @@
+// How well a level was played.
+import json { Json }
+
+pub const most_stars = 3
+
+// How many turns over par still earn two stars.
+const leeway = 2
+
+pub fn stars_for(turns: Int, par: Int) -> Int {
+  if turns <= par { most_stars } else if turns <= par + leeway { 2 } else { 1 }
+}
+
+expect [2, 3, 4, 5, 6].map(turns => stars_for(turns, 3)) == [3, 3, 2, 2, 1]
+
+// The fewest turns in which each level has been won, by its title.
+pub data Bests { turns: Map<Text, Int> = Map() }
+pub Bests is Json
+
+pub fn Bests.record(edit self, level: Str, turns: Int) {
+  claim @turns.get(level) == min(turns, (old @turns).get(level) else turns)
+
+  // No best is ever lost or made worse.
+  claim every title, before in old @turns { @turns.get(title) is some(after) and after <= before }
+
+  if @turns.get(level) is some(best) and best <= turns { return }
+  @turns[level] = turns
+}

@@ -1,0 +1,10 @@
+import icons { Icon }
+import ./rules/score { most_stars }
+
+pub view Stars(count: Int) {
+  <span class="stars" role="img" aria-label="{count} of {most_stars} stars">
+    for place in 1..=most_stars {
+      <span class.earned={place <= count}><Icon name={icons.star}/></span>
+    }
+  </span>
+}
