@@ -1,17 +1,22 @@
 // Penguins on Loose Ice: gather a family on one floe, when every launch shoves the ice.
 import ./bars { LaunchBar, TopBar }
+import ./help { Help }
+import ./keys
 import ./level_picker { LevelPicker }
 import ./play
 import ./result { Result }
 import ./stage { Stage }
 
-var is_picking_level = false
+type Overlay = levels | help
 
 view Page() {
-  <main class="dark">
+  var overlay: Overlay? = none
+
+  <main class="dark" on.keydown={keys.press(event)}>
     <Stage/>
-    <TopBar on.browse={@is_picking_level = true}/>
-    if play.is_won { <Result on.browse={@is_picking_level = true}/> } else { <LaunchBar/> }
-    if @is_picking_level { <LevelPicker on.close={@is_picking_level = false}/> }
+    <TopBar on.browse={@overlay = :levels} on.help={@overlay = :help}/>
+    if play.is_won { <Result on.browse={@overlay = :levels}/> } else { <LaunchBar/> }
+    if @overlay == :levels { <LevelPicker on.close={@overlay = none}/> }
+    if @overlay == :help { <Help on.close={@overlay = none}/> }
   </main>
 }

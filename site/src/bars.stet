@@ -10,7 +10,7 @@ live message = if play.outlook is some(outlook) {
   describe_swim(play.game) else play.level.tip
 }
 
-pub view TopBar(on.browse) {
+pub view TopBar(on.browse, on.help) {
   <header class="top-bar">
     <hgroup class="glass">
       <h1>"Penguins on Loose Ice"</h1>
@@ -32,6 +32,7 @@ pub view TopBar(on.browse) {
       />
       <Tool label="Restart" icon={icons.rotate_ccw} on.click={play.restart()}/>
       <Tool label="Levels" icon={icons.layout_grid} on.click={on.browse()}/>
+      <Tool label="Help" icon={icons.circle_question_mark} on.click={on.help()}/>
     </div>
   </header>
 }

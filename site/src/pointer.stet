@@ -44,8 +44,10 @@ pub fn release(event: PointerEvent) {
   if held.is_from_penguin { play.launch() }
 }
 
+pub fn end_drag() { @drag = none }
+
 pub fn cancel() {
-  @drag = none
+  end_drag()
   play.drop_aim()
 }
 

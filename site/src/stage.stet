@@ -38,6 +38,7 @@ pub view Stage() {
   ></canvas>
   <canvas
     id="lagoon"
+    tabindex="-1"
     role="img"
     aria-label={describe_lagoon(play.game)}
     class.grabbable={pointer.is_over_penguin}

@@ -1,0 +1,4 @@
+.help { width: min(40rem, 100vw - 1.5rem); max-width: none; font-size: 0.95rem; }
+h2 { margin: 0; }
+ul { display: grid; gap: 6px; }
+strong { color: var(--gold); }

@@ -1,0 +1,54 @@
+import test_tabs
+import ./helpers { drag, message, open_game, settle, text, turns }
+
+with test_tabs
+
+test "a level can be won, and the next one begun, without a pointer" {
+  tab = open_game()
+  for key in ["left", "left", "up", "up", "up", "up", "down"] { tab.press(key) }
+  expect message(tab) == "Strength 9: Mabel will bring the family together."
+  tab.press("space")
+  settle()
+  expect text(tab, "#result") == "1 turn, and nobody got wet. That's par."
+  tab.press("space")
+  expect text(tab, "#level") == "2. Safe Flippers"
+}
+
+test "the left arrow turns the aim counterclockwise, and on past north" {
+  tab = open_game()
+  tab.press("n")
+
+  // Pip starts at 289 degrees. Her ridge lies between about 15 and 140.
+  for _ in 0..=20 { tab.press("left") }
+  expect message(tab) == "Strength 7: Pip will fall in, which costs an extra turn."
+  for _ in 0..20 { tab.press("left") }
+  expect message(tab) == "Strength 7: Pip will stay on this floe."
+  for _ in 0..24 { tab.press("left") }
+  expect message(tab) == "Strength 7: Pip will fall in, which costs an extra turn."
+}
+
+test "a key that's pressed during a drag stops it from launching" {
+  tab = open_game()
+  drag(tab, 440, 355, 880, 280)
+  tab.press(each("escape", "r", "n", "left"))
+  tab.pointer_up()
+  expect turns(tab) == 0
+}
+
+test "Space launches once, and doesn't also press the button that was clicked last" {
+  tab = open_game()
+  tab.click("Restart")
+  for key in ["up", "space", "space"] { tab.press(key) }
+  expect turns(tab) == 1
+  tab.press("z")
+  expect turns(tab) == 0
+}
+
+test "the keys don't reach the game while the help is open" {
+  tab = open_game()
+  tab.click("Help")
+  expect tab.is_visible("Next penguin")
+  tab.press("left")
+  tab.press("escape")
+  expect not tab.is_visible("Next penguin") and tab.is_disabled("Launch")
+}
