@@ -1,4 +1,5 @@
 // Penguins on Loose Ice: gather a family on one floe, when every launch shoves the ice.
+import widgets/dialog
 import ./bars { LaunchBar, TopBar }
 import ./help { Help }
 import ./keys
@@ -18,5 +19,6 @@ view Page() {
     if play.is_won { <Result on.browse={@overlay = :levels}/> } else { <LaunchBar/> }
     if @overlay == :levels { <LevelPicker on.close={@overlay = none}/> }
     if @overlay == :help { <Help on.close={@overlay = none}/> }
+    <dialog.ConfirmDialog/>
   </main>
 }

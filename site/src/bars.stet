@@ -31,6 +31,12 @@ pub view TopBar(on.browse, on.help) {
         on.click={play.take_back()}
       />
       <Tool label="Restart" icon={icons.rotate_ccw} on.click={play.restart()}/>
+      <Tool
+        label="Hint"
+        icon={icons.lightbulb}
+        disabled={play.game.is_gathered()}
+        on.click={play.hint()}
+      />
       <Tool label="Levels" icon={icons.layout_grid} on.click={on.browse()}/>
       <Tool label="Help" icon={icons.circle_question_mark} on.click={on.help()}/>
     </div>

@@ -34,7 +34,7 @@ pub fn slide(tab: BrowserTab, from_x: F64, from_y: F64, to_x: F64, to_y: F64) {
   settle()
 }
 
-pub fn open_level(tab: BrowserTab, number: Int) {
+pub fn pick_level(tab: BrowserTab, number: Int) {
   tab.click("Levels")
   tab.click(css("#level-{number}"))
 }

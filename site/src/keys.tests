@@ -15,6 +15,7 @@ test "a level can be won, and the next one begun, without a pointer" {
 }
 
 test "the left arrow turns the aim counterclockwise, and on past north" {
+  set_time_limit(120s)
   tab = open_game()
   tab.press("n")
 

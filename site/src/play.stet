@@ -1,5 +1,6 @@
 // The game that's being played, and what the player can do to it.
 import extra/undo
+import widgets/dialog
 import ./levels/levels { levels }
 import ./progress
 import ./rules/aim { Aim, Heading, Strength }
@@ -14,6 +15,9 @@ pub var game = @level.start()
 var history = undo.History<Game>.new()
 pub live can_undo = @history.can_undo()
 
+// The launches that led to this game.
+var launches: List<Aim> = []
+
 pub var chosen = 0
 pub var aim: Aim? = none
 pub live outlook = if @aim is some(aim) { forecast(@game, aim) } else { none }
@@ -27,6 +31,7 @@ pub fn open_level(index: Int) {
   @level_index = index
   @game = levels[index].start()
   @history.clear()
+  @launches.clear()
   choose(0)
 }
 
@@ -48,13 +53,35 @@ pub fn launch() {
   before = copy @game
   if not @game.launch(aimed) { return }
   @history.record(before)
+  @launches.push(aimed)
   @aim = none
 }
 
 // This also works in the middle of a slide.
 pub fn take_back() {
   mover = @game.mover
-  if @history.undo(edit @game) { choose(mover) }
+  if not @history.undo(edit @game) { return }
+  _ = @launches.pop()
+  choose(mover)
+}
+
+// Aims the next launch of the level's route, and leaves the player to make it.
+pub action hint() {
+  skip if running
+
+  if @game.is_gathered() { return }
+  if not @level.route.starts_with(@launches) {
+    detail = "Hints follow one route from the start, and your launches have taken another."
+    if not await dialog.confirm("Start over for a hint?", detail: detail, accept: "Start over") {
+      return
+    }
+
+    restart()
+  }
+
+  next = @level.route[@launches.size]
+  @chosen = next.penguin
+  @aim = next
 }
 
 pub fn advance(seconds: F64) {

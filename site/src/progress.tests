@@ -1,5 +1,5 @@
 import test_tabs { BrowserTab, css }
-import ./helpers { drag, is_mabel_at, open_game, open_level, settle, slide, text, turns }
+import ./helpers { drag, is_mabel_at, open_game, pick_level, settle, slide, text, turns }
 import ./levels/levels { levels }
 
 with test_tabs
@@ -51,7 +51,7 @@ test "a winning slide that's cut short by a change of level wins neither" {
   tab = open_game()
   drag(tab, 440, 355, 880, 280)
   tab.pointer_up()
-  open_level(tab, 3)
+  pick_level(tab, 3)
   settle()
   expect text(tab, "#level") == "3. Chicks First" and turns(tab) == 0
   expect tab.stored(:local, "bests") is none
