@@ -50,7 +50,7 @@ pub fn press(event: KeyEvent) {
   }
 
   // Otherwise a Space that's held too long would go on to press a button, such as Restart.
-  Window.focus("lagoon")
+  if not play.is_won { Window.focus("lagoon") }
 }
 
 // The first press only brings up an aim, toward the middle of the lagoon.

@@ -53,3 +53,12 @@ test "the keys don't reach the game while the help is open" {
   tab.press("escape")
   expect not tab.is_visible("Next penguin") and tab.is_disabled("Launch")
 }
+
+test "an aim that's begun around the winning slide doesn't keep Space from going on" {
+  tab = open_game()
+  tab.click("Hint")
+  for key in ["space", "n", "left"] { tab.press(key) }
+  settle()
+  for key in ["left", "space"] { tab.press(key) }
+  expect text(tab, "#level") == "2. Safe Flippers"
+}

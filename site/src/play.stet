@@ -90,6 +90,7 @@ pub fn advance(seconds: F64) {
   while @spare_seconds >= tick_seconds {
     @spare_seconds -= tick_seconds
     if @game.tick() is not none and @game.is_gathered() {
+      @aim = none
       progress.record_win(@level, @game.turns())
     }
   }
