@@ -1,5 +1,6 @@
 // The canvases, which fill the window, and the loop that keeps them up to date.
 import browser
+import ./picture/sea { draw_sea, draw_snowfall }
 import ./play
 import ./pointer
 import ./words { describe_lagoon }
@@ -61,7 +62,10 @@ fn animate(canvas: HTMLCanvasElement) {
   var last_frame = await Window.next_frame()
   loop {
     prepare(pen)
-    draw_scene(pen, last_frame / 1000.0)
+
+    // For someone who has asked for less motion, the scenery's clock stands still.
+    is_calm = Window.matches_media("(prefers-reduced-motion: reduce)")
+    draw_scene(pen, if is_calm { 0.0 } else { last_frame / 1000.0 })
     now = await Window.next_frame()
     play.advance(min((now - last_frame) / 1000.0, longest_frame_seconds))
     last_frame = now
@@ -69,10 +73,12 @@ fn animate(canvas: HTMLCanvasElement) {
 }
 
 fn draw_scene(pen: Pen, seconds: F64) {
+  draw_sea(pen, @camera, play.level.sky, play.game.lagoon.currents, seconds)
   draw_ice(pen, @camera, @palette, play.game.lagoon, seconds)
   if play.game.can_launch() { draw_chosen_ring(pen, play.game, play.chosen, seconds) }
   if play.outlook is some(outlook) { draw_guide(pen, @camera, play.game, outlook) }
   draw_penguins(pen, @camera, play.game, seconds)
+  draw_snowfall(pen, @camera, seconds)
 }
 
 // Fits a canvas to the window, wipes it, and sets its pen to draw in the lagoon's coordinates.
