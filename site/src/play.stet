@@ -1,6 +1,7 @@
 // The game that's being played, and what the player can do to it.
 import extra/undo
 import widgets/dialog
+import ./feedback
 import ./levels/levels { levels }
 import ./progress
 import ./rules/aim { Aim, Heading, Strength }
@@ -32,6 +33,7 @@ pub fn open_level(index: Int) {
   @game = levels[index].start()
   @history.clear()
   @launches.clear()
+  feedback.clear()
   choose(0)
 }
 
@@ -55,6 +57,7 @@ pub fn launch() {
   @history.record(before)
   @launches.push(aimed)
   @aim = none
+  feedback.after_launch(@game)
 }
 
 // This also works in the middle of a slide.
@@ -62,6 +65,7 @@ pub fn take_back() {
   mover = @game.mover
   if not @history.undo(edit @game) { return }
   _ = @launches.pop()
+  feedback.clear()
   choose(mover)
 }
 
@@ -85,11 +89,14 @@ pub action hint() {
 }
 
 pub fn advance(seconds: F64) {
+  feedback.age(seconds)
   if @game.is_at_rest { return }
   @spare_seconds += seconds
   while @spare_seconds >= tick_seconds {
     @spare_seconds -= tick_seconds
-    if @game.tick() is not none and @game.is_gathered() {
+    event = @game.tick()
+    feedback.after_tick(@game, event)
+    if event is not none and @game.is_gathered() {
       @aim = none
       progress.record_win(@level, @game.turns())
     }

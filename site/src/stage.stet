@@ -1,6 +1,7 @@
 // The canvases, which fill the window, and the loop that keeps them up to date.
 import browser
 import ./picture/sea { draw_sea, draw_snowfall }
+import ./feedback
 import ./play
 import ./pointer
 import ./words { describe_lagoon }
@@ -74,10 +75,13 @@ fn animate(canvas: HTMLCanvasElement) {
 
 fn draw_scene(pen: Pen, seconds: F64) {
   draw_sea(pen, @camera, play.level.sky, play.game.lagoon.currents, seconds)
+  feedback.effects.draw(pen, @camera, :water)
   draw_ice(pen, @camera, @palette, play.game.lagoon, seconds)
+  feedback.effects.draw(pen, @camera, :ice)
   if play.game.can_launch() { draw_chosen_ring(pen, play.game, play.chosen, seconds) }
   if play.outlook is some(outlook) { draw_guide(pen, @camera, play.game, outlook) }
   draw_penguins(pen, @camera, play.game, seconds)
+  feedback.effects.draw(pen, @camera, :penguins)
   draw_snowfall(pen, @camera, seconds)
 }
 

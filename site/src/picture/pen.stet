@@ -52,7 +52,7 @@ pub fn stroke(pen: Pen, color: Str, width: F64) {
 }
 
 // White text with a colored edge, centered on the origin.
-pub fn draw_label(pen: Pen, text: Str, size: Int, edge_color: Str) {
+pub fn draw_label(pen: Pen, text: Str, size: F64, edge_color: Str) {
   pen.font = "700 {size}px ui-rounded, system-ui, sans-serif"
   pen.text_align = :center
   pen.text_baseline = :middle
