@@ -54,6 +54,7 @@ canvas { position: fixed; inset: 0; width: 100%; height: 100%; }
 .tally dd.over { color: #ffa98f; }
 
 .tools { display: flex; align-items: center; margin-left: auto; padding: 6px; }
+.tools [aria-pressed]:not(:hover) { background: none; }
 
 .bottom-bar {
   position: fixed;

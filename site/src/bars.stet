@@ -2,6 +2,7 @@
 import icons { Icon }
 import ./picture/figure { scarf_color }
 import ./play
+import ./sound
 import ./words { describe_outlook, describe_swim }
 
 live message = if play.outlook is some(outlook) {
@@ -38,6 +39,12 @@ pub view TopBar(on.browse, on.help) {
         on.click={play.hint()}
       />
       <Tool label="Levels" icon={icons.layout_grid} on.click={on.browse()}/>
+      <Tool
+        label="Sound"
+        icon={if sound.is_on { icons.volume_2 } else { icons.volume_x }}
+        aria-pressed={sound.is_on}
+        on.click={sound.toggle()}
+      />
       <Tool label="Help" icon={icons.circle_question_mark} on.click={on.help()}/>
     </div>
   </header>
