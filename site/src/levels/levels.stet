@@ -1,4 +1,6 @@
 import ./level { Level }
 import ./morning
+import ./dusk
+import ./night
 
-pub const levels: List<Level> = morning.levels
+pub const levels: List<Level> = morning.levels + dusk.levels + night.levels
