@@ -77,3 +77,35 @@ canvas { position: fixed; inset: 0; width: 100%; height: 100%; }
 
 .go { padding-inline: 20px; border: 0; background: var(--gold); color: #2b1d00; font-weight: 700; }
 .go:disabled { background: rgb(255 255 255 / 0.14); color: white; }
+
+@media (max-width: 1100px) {
+  .tools span { display: none; }
+  #message { font-size: 0.9rem; }
+}
+
+/* On a narrow screen, each bar takes two rows. */
+@media (max-width: 720px) and (orientation: portrait) {
+  :root { --below-top-bar: 122px; }
+  .top-bar { inset: 6px 8px auto; flex-wrap: wrap; gap: 5px; }
+  .top-bar hgroup { flex: 1; min-width: 0; padding-inline: 12px; }
+  .top-bar h1 { letter-spacing: 0.03em; }
+  #level { font-size: 1rem; }
+  .tally { gap: 12px; padding-inline: 12px; }
+  .tools { flex: 1 0 100%; justify-content: space-around; padding: 0 6px; }
+  .bottom-bar { inset: auto 8px 6px; flex-wrap: wrap; justify-content: space-between; column-gap: 4px; padding-inline: 8px; }
+  #message { flex: 1 0 100%; order: -1; }
+  .family button { flex-direction: column; gap: 2px; min-width: 0; padding: 4px 5px; font-size: 0.7rem; }
+  .go { padding-inline: 14px; }
+}
+
+/* On a phone that's held sideways, the bars are as thin as they can be. */
+@media (max-height: 500px) and (orientation: landscape) {
+  :root { --below-top-bar: 54px; }
+  .top-bar { top: 4px; }
+  .top-bar h1 { display: none; }
+  #level, .tally dd { font-size: 0.95rem; }
+  .tally, .tools { padding-block: 0; }
+  .bottom-bar { bottom: 4px; min-height: 0; padding-block: 2px; }
+  .family button { padding-inline: 5px; }
+  .family button, #message { font-size: 0.75rem; }
+}

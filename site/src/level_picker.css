@@ -13,4 +13,5 @@ polyline { stroke: #4fb0e8; stroke-width: 22; stroke-linecap: round; }
 
 @media (max-width: 640px) {
   .tiles { grid-template-columns: repeat(2, minmax(0, 1fr)); }
+  .tile { font-size: 0.85rem; }
 }

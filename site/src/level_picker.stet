@@ -20,7 +20,7 @@ pub view LevelPicker(on.close) {
 
   <dialog.Dialog class="picker" aria-label="Choose a level" on.close={on.close()}>
     <header class="row">
-      <h2>"Choose a level"</h2>
+      <h2>"Levels"</h2>
       <p id="total-stars" class="end">
         "{progress.total_stars} of {levels.size * most_stars} stars"
       </p>

@@ -1,0 +1,32 @@
+import test_tabs { css }
+import ./helpers { lagoon, open_game, pick_level, settle, text }
+
+with test_tabs
+
+test "on a phone the lagoon is turned, so Mabel is dragged down the screen" {
+  tab = open_game(is_touch: true)
+  tab.resize(340, 900)
+  tab.finger_down(lagoon, 155, 362)
+  tab.finger_move(lagoon, 200, 590)
+  tab.finger_up()
+  settle()
+  expect text(tab, "#result") == "1 turn, and nobody got wet. That's par."
+}
+
+test "with the whole family, the bars fit a small screen and leave most of it to the lagoon" {
+  (width, height) = each((360, 740), (740, 360), (800, 600))
+  tab = open_game(is_touch: true)
+  pick_level(tab, 12)
+  tab.resize(width, height)
+  for box in tab.bounding_boxes(css("button")) {
+    expect box.x >= 0.0 and box.x + box.width <= F64(width)
+  }
+
+  bars = tab.bounding_box(css(".top-bar")).height + tab.bounding_box(css(".bottom-bar")).height
+  expect bars <= F64(height) * 0.3
+}
+
+test "random clicks and reloads break nothing" {
+  set_time_limit(120s)
+  open_game().run_random_steps(40)
+}
