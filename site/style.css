@@ -12,6 +12,7 @@
 
 body { background: #0a2a4a; }
 dialog { background: #0c2140; }
+button:not(.ghost, .plain, .go, .primary), .ghost:enabled:hover { background: rgb(255 255 255 / 0.14); }
 
 canvas { position: fixed; inset: 0; width: 100%; height: 100%; }
 #lagoon { touch-action: none; user-select: none; cursor: crosshair; outline: none; }
@@ -50,7 +51,7 @@ canvas { position: fixed; inset: 0; width: 100%; height: 100%; }
 #level, .tally dd { margin: 0; color: white; font-size: 1.2rem; font-weight: 700; line-height: 1.25; white-space: nowrap; }
 
 .tally { display: flex; gap: 18px; align-items: center; margin: 0; padding: 6px 18px; text-align: center; }
-.tally div { display: block; }
+.tally div { display: grid; justify-items: center; }
 .tally dd.over { color: #ffa98f; }
 
 .tools { display: flex; align-items: center; margin-left: auto; padding: 6px; }
@@ -70,7 +71,7 @@ canvas { position: fixed; inset: 0; width: 100%; height: 100%; }
 
 .family { display: flex; gap: 2px; }
 .family button { gap: 6px; padding-inline: 10px; }
-.family [aria-pressed="true"] { background: rgb(255 255 255 / 0.18); color: white; }
+.family .ghost[aria-pressed="true"] { background: rgb(255 255 255 / 0.18); color: white; }
 .scarf { flex: none; width: 11px; height: 11px; border-radius: 50%; }
 
 #message { flex: 1; margin: 0; font-size: 1rem; line-height: 1.3; text-align: center; text-wrap: balance; }

@@ -32,12 +32,7 @@ pub view TopBar(on.browse, on.help) {
         on.click={play.take_back()}
       />
       <Tool label="Restart" icon={icons.rotate_ccw} on.click={play.restart()}/>
-      <Tool
-        label="Hint"
-        icon={icons.lightbulb}
-        disabled={play.game.is_gathered()}
-        on.click={play.hint()}
-      />
+      <Tool label="Hint" icon={icons.lightbulb} disabled={play.is_won} on.click={play.hint()}/>
       <Tool label="Levels" icon={icons.layout_grid} on.click={on.browse()}/>
       <Tool
         label="Sound"

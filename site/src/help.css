@@ -2,3 +2,5 @@
 h2 { margin: 0; }
 ul { display: grid; gap: 6px; }
 strong { color: var(--gold); }
+.help :global(dl.shortcuts) { display: block; columns: 14rem; column-gap: 2rem; }
+.help :global(dl.shortcuts > *) { break-inside: avoid; }

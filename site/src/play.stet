@@ -23,7 +23,7 @@ pub var chosen = 0
 pub var aim: Aim? = none
 pub live outlook = if @aim is some(aim) { forecast(@game, aim) } else { none }
 
-pub live is_won = @game.is_at_rest and @game.is_gathered()
+pub live is_won = @game.is_gathered()
 
 // Time that has passed, but doesn't yet make up a whole tick.
 var spare_seconds = 0.0

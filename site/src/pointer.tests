@@ -7,7 +7,8 @@ with test_tabs
 
 test "doing what the first tip says gathers the family, and shoves both floes" {
   tab = open_game()
-  expect message(tab) == "Drag from Mabel toward the blue ridge behind Pip, and let go."
+  expect message(tab)
+    == "Gather the family on one floe. Drag from Mabel to the blue ridge, and let go."
   expect tab.name_of(lagoon) == "A lagoon of 2 floes, with Mabel on floe 1, Pip on floe 2"
   drag(tab, 440, 355, 880, 280)
   expect message(tab) == "Strength 10: Mabel will bring the family together." and turns(tab) == 0

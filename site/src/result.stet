@@ -8,7 +8,7 @@ import ./words { describe_result }
 
 pub view Result(on.browse) {
   // The card keeps to the half of the window that the family isn't in.
-  live is_family_low = stage.camera.pixel_of(play.game.point_of(0)).y > stage.camera.size.y / 2.0
+  var is_family_low = stage.camera.pixel_of(play.game.point_of(0)).y > stage.camera.size.y / 2.0
 
   <section class="glass result" class.high={@is_family_low} aria-label="Result">
     <Stars count={stars_for(play.game.turns(), play.level.par)}/>

@@ -7,7 +7,7 @@ import ./pointer
 import ./words { describe_lagoon }
 import ./picture/backdrop { draw_backdrop }
 import ./picture/camera { Camera }
-import ./picture/guide { draw_chosen_ring, draw_guide }
+import ./picture/guide { draw_chosen_ring, draw_guide, draw_sample_drag }
 import ./picture/ice { draw_ice }
 import ./picture/palette { palette_of }
 import ./picture/pen { Pen }
@@ -78,11 +78,20 @@ fn draw_scene(pen: Pen, seconds: F64) {
   feedback.effects.draw(pen, @camera, :water)
   draw_ice(pen, @camera, @palette, play.game.lagoon, seconds)
   feedback.effects.draw(pen, @camera, :ice)
-  if play.game.can_launch() { draw_chosen_ring(pen, play.game, play.chosen, seconds) }
-  if play.outlook is some(outlook) { draw_guide(pen, @camera, play.game, outlook) }
+  if play.game.can_launch() { draw_aiming(pen, seconds) }
   draw_penguins(pen, @camera, play.game, seconds)
   feedback.effects.draw(pen, @camera, :penguins)
   draw_snowfall(pen, @camera, seconds)
+}
+
+fn draw_aiming(pen: Pen, seconds: F64) {
+  draw_chosen_ring(pen, play.game, play.chosen, seconds)
+  if play.outlook is some(outlook) {
+    draw_guide(pen, @camera, play.game, outlook)
+  } else if play.level_index == 0 and play.game.turns() == 0 {
+    sample = play.level.route[0]
+    draw_sample_drag(pen, play.game.point_of(sample.penguin), sample.direction(), seconds)
+  }
 }
 
 // Fits a canvas to the window, wipes it, and sets its pen to draw in the lagoon's coordinates.

@@ -6,7 +6,7 @@ pub const levels: List<Level> = [first_slide, safe_flippers, chicks_first, the_f
 
 const first_slide = Level {
   title: "First Slide",
-  tip: "Drag from Mabel toward the blue ridge behind Pip, and let go.",
+  tip: "Gather the family on one floe. Drag from Mabel to the blue ridge, and let go.",
   sky: :day,
   lagoon: Lagoon { floes: [plate(390, 370, 270, 240), plate(750, 320, 340, 320, [:ne, :e, :se])] },
   penguins: [penguin(:mabel, 0, 50, 0), penguin(:pip, 1, 20, 80)],

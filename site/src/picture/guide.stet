@@ -25,6 +25,22 @@ pub fn draw_chosen_ring(pen: Pen, game: Game, penguin: Int, seconds: F64) {
   })
 }
 
+// A fingertip that makes the first drag over and over, until the player tries it.
+pub fn draw_sample_drag(pen: Pen, start: Vector, direction: Vector, seconds: F64) {
+  share = min(1.0, (seconds / 1.6 + 1.0).floor_mod(1.6))
+  tip = start + direction * (380.0 * share * share * (3.0 - 2.0 * share))
+  stroke_dots(pen, start, tip, dry_color)
+  fill_circle(pen, tip, 22, "{dry_color}50")
+  fill_circle(pen, tip, 11, dry_color)
+}
+
+fn stroke_dots(pen: Pen, from: Vector, to: Vector, color: Str) {
+  pen.save()
+  pen.set_line_dash([1, 9])
+  stroke_line(pen, [from, to], color, 4)
+  pen.restore()
+}
+
 pub fn draw_guide(pen: Pen, camera: Camera, game: Game, outlook: Forecast) {
   for i, floe in outlook.after.lagoon.floes {
     if has_moved(game.lagoon.floes[i], floe) { draw_ghost_floe(pen, floe) }
@@ -36,10 +52,7 @@ pub fn draw_guide(pen: Pen, camera: Camera, game: Game, outlook: Forecast) {
   stroke_line(pen, [start, stop.point], "{color}30", 30)
   stroke_line(pen, [start, stop.point], color, 4)
   fill_circle(pen, stop.point, 7, color)
-  pen.save()
-  pen.set_line_dash([1, 9])
-  stroke_line(pen, [stop.point, end], color, 4)
-  pen.restore()
+  stroke_dots(pen, stop.point, end, color)
 
   // The push and the recoil are equal and opposite, and so are their arrows.
   push = aim.direction() * (50.0 + 6.0 * F64(aim.strength))
