@@ -115,6 +115,18 @@ pub fn Game.tick(edit self) -> Event? {
   // Only a slide ends in the water, and only a launch starts a slide. So nobody pays twice.
   claim if (was_dry and @motion.is_wet()) or @motion is :sliding(_) { (old @motion) is :sliding(_) }
 
+  // A swim makes for the nearest free edge, keeps to it, and ends with the penguin standing there.
+  claim match old @motion {
+    :treading(point) => @motion is :treading(_)
+      or (@motion is :swimming(_, goal)
+        and identical(goal, nearest_free_landing(@lagoon, @other_perches(), point) else goal))
+    :swimming(_, goal) | :climbing(_, goal) => match @motion {
+      :swimming(_, landing) | :climbing(_, landing) => identical(landing, goal)
+      else => @motion is :standing and identical(@penguins[@mover].perch, goal.perch)
+    }
+    else => @motion is not :swimming(_, _) and @motion is not :climbing(_, _)
+  }
+
   // However the ice moves, the rest of the family keeps its footing.
   claim @penguins.size == old @penguins.size and @mover == old @mover
   claim every i in 0..@penguins.size { i == @mover or identical(@penguins[i], (old @penguins)[i]) }
