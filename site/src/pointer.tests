@@ -22,7 +22,7 @@ test "doing what the first tip says gathers the family, and shoves both floes" {
 test "a short drag is a weak launch, and the swim costs one more turn" {
   tab = open_game()
   drag(tab, 440, 355, 500, 370)
-  expect message(tab) == "Strength 1: Mabel will fall in, which costs an extra turn."
+  expect message(tab) == "Strength 1: Mabel will swim to the family, which costs an extra turn."
   tab.pointer_up()
   expect turns(tab) == 1
   wait(1s)

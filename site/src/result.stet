@@ -7,8 +7,8 @@ import ./rules/score { stars_for }
 import ./words { describe_result }
 
 pub view Result(on.browse) {
-  // The card keeps to the half of the window that the family isn't in.
-  var is_family_low = stage.camera.pixel_of(play.game.point_of(0)).y > stage.camera.size.y / 2.0
+  // The card moves up if it would cover the family.
+  var is_family_low = family_height() > 0.55
 
   <section class="glass result" class.high={@is_family_low} aria-label="Result">
     <Stars count={stars_for(play.game.turns(), play.level.par)}/>
@@ -32,4 +32,10 @@ pub view Result(on.browse) {
       }
     </div>
   </section>
+}
+
+// How far down the window the family's floe is, from 0 to 1.
+fn family_height() -> F64 {
+  home = play.game.lagoon.floes[play.game.penguins[0].perch.floe]
+  stage.camera.pixel_of(home.center).y / stage.camera.size.y
 }

@@ -1,5 +1,5 @@
 import test_tabs { TestColor }
-import ./helpers { color_at, drag, is_mabel_at, is_snow_at, open_game, point_at }
+import ./helpers { color_at, drag, is_mabel_at, is_snow_at, open_game, point_at, settle }
 
 with test_tabs
 
@@ -30,4 +30,14 @@ test "the guide is gold for a dry slide and red for a wet one, with the recoil b
   point_at(tab, 440, 50)
   expect color_at(tab, 440, 190) == red and color_at(tab, 440, 60) != red
   expect color_at(tab, 440, 470) == blue and is_snow_at(tab, 700, 370)
+}
+
+test "a floe's ghost is drawn where the floe will come to rest" {
+  tab = open_game()
+  expect color_at(tab, 220, 370).a == 0
+  drag(tab, 440, 355, 800, 370)
+  expect color_at(tab, 220, 370).a > 0 and color_at(tab, 160, 370).a == 0
+  tab.pointer_up()
+  settle()
+  expect is_snow_at(tab, 220, 370) and not is_snow_at(tab, 160, 370)
 }

@@ -8,7 +8,11 @@ pub fn describe_outlook(game: Game, outlook: Forecast) -> Text {
 }
 
 fn ending(game: Game, outlook: Forecast) -> Str {
-  perch = outlook.stop.perch else return "fall in, which costs an extra turn"
+  perch = outlook.stop.perch else {
+    if outlook.after.is_gathered() { return "swim to the family, which costs an extra turn" }
+    return "fall in, which costs an extra turn"
+  }
+
   if outlook.after.is_gathered() { return "bring the family together" }
   if perch.floe == game.penguins[outlook.aim.penguin].perch.floe { return "stay on this floe" }
   if outlook.stop.hit?.obstacle == :ridge {
@@ -49,3 +53,5 @@ pub fn describe_lagoon(game: Game) -> Text {
   places = groups.map((floe, names) => "{names.join(" and ")} on floe {floe + 1}")
   "A lagoon of {game.lagoon.floes.size} floes, with {places.join(", ")}"
 }
+
+expect verdict(3, 4) == "You beat the par of 4!"
