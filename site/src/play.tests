@@ -46,5 +46,6 @@ test "a win by swimming is counted with its extra turn, and saved" {
   tab = open_game()
   slide(tab, 440, 355, 500, 370)
   expect text(tab, "#result") == "2 turns, counting 1 swim. It can be done in 1."
+  expect tab.name_of(css(".stars")) == "2 of 3 stars"
   expect tab.stored(:local, "bests") == `{"turns":{"First Slide":2}}`
 }

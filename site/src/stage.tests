@@ -1,5 +1,7 @@
 import test_tabs { TestColor }
-import ./helpers { color_at, drag, is_mabel_at, is_snow_at, open_game, point_at, settle }
+import ./helpers {
+  color_at, drag, is_mabel_at, is_snow_at, open_game, pick_level, point_at, settle,
+}
 
 with test_tabs
 
@@ -40,4 +42,23 @@ test "a floe's ghost is drawn where the floe will come to rest" {
   tab.pointer_up()
   settle()
   expect is_snow_at(tab, 220, 370) and not is_snow_at(tab, 160, 370)
+}
+
+test "a penguin's ghost is drawn where the penguin will end up" {
+  tab = open_game()
+  expect is_snow_at(tab, 810, 370)
+  drag(tab, 440, 355, 800, 370)
+  expect not is_snow_at(tab, 810, 370)
+  tab.pointer_up()
+  settle()
+  expect not is_snow_at(tab, 810, 370)
+}
+
+test "ridges and rocks are drawn where they stand" {
+  tab = open_game()
+  ridge = color_at(tab, 905, 320)
+  expect ridge.a == 255 and ridge.r < 150 and ridge.b > 200
+  pick_level(tab, 7)
+  rock = color_at(tab, 480, 575)
+  expect rock.a == 255 and rock.b < 150
 }
