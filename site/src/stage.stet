@@ -1,6 +1,5 @@
 // The canvases, which fill the window, and the loop that keeps them up to date.
 import browser
-import ./picture/sea { draw_sea, draw_snowfall }
 import ./feedback
 import ./play
 import ./pointer
@@ -12,6 +11,7 @@ import ./picture/ice { draw_ice }
 import ./picture/palette { palette_of }
 import ./picture/pen { Pen }
 import ./picture/penguins { draw_penguins }
+import ./picture/sea { draw_sea, draw_snowfall }
 import ./rules/geometry { xy }
 
 // More pixels than this cost time, and nobody can see them.

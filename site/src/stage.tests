@@ -49,6 +49,8 @@ test "a penguin's ghost is drawn where the penguin will end up" {
   expect is_snow_at(tab, 810, 370)
   drag(tab, 440, 355, 800, 370)
   expect not is_snow_at(tab, 810, 370)
+  scarf = color_at(tab, 798, 350)
+  expect scarf.r > scarf.g + 25
   tab.pointer_up()
   settle()
   expect not is_snow_at(tab, 810, 370)
