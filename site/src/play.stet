@@ -83,7 +83,8 @@ pub action hint() {
     restart()
   }
 
-  next = @level.route[@launches.size]
+  // While the route's last launch plays out, there's none left to aim.
+  next = @level.route.get(@launches.size) else return
   @chosen = next.penguin
   @aim = next
 }

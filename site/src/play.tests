@@ -42,6 +42,13 @@ test "after Undo, the hint goes back a step too" {
   expect message(tab) == "Strength 7: Mabel will cross, and be caught."
 }
 
+test "a hint during the route's last slide has nothing to add" {
+  tab = open_game()
+  for button in ["Hint", "Launch", "Hint"] { tab.click(button) }
+  settle()
+  expect text(tab, "#result") == "1 turn, and nobody got wet. That's par."
+}
+
 test "a win by swimming is counted with its extra turn, and saved" {
   tab = open_game()
   slide(tab, 440, 355, 500, 370)
