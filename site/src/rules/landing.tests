@@ -1,5 +1,5 @@
 import ./contact { Rock }
-import ./fixtures { east_ridge, square, west_ridge }
+import ./fixtures { east_ridge, quarter_turned, square, west_ridge }
 import ./geometry { Segment, xy }
 
 fn landing_from(x: F64, y: F64, lagoon: Lagoon, others: [Perch] = []) -> Landing {
@@ -12,6 +12,28 @@ test "a swimmer makes for the nearer of two floes" {
   landing = landing_from(401, 330, lagoon)
   expect distance(landing.edge, xy(500, 330)) <= 3.0
   expect landing.perch.floe == 1 and distance(landing.perch.spot, xy(-78, 30)) <= 3.0
+}
+
+test "every side of every floe is a way out" {
+  floes = List.filled_by(8, i => square(150.0 + 300.0 * F64(i % 4), 180.0 + 300.0 * F64(i / 4)))
+  index = each(0..floes.size)
+  outward = each(xy(1, 0), xy(0, 1), xy(-1, 0), xy(0, -1))
+  swimmer = floes[index].center + outward * 130.0
+  perch = landing_from(swimmer.x, swimmer.y, Lagoon { floes }).perch
+  expect perch.floe == index and distance(perch.spot, outward * 78.0) <= 3.0
+}
+
+test "the way out turns with its floe" {
+  landing = landing_from(330, 450, Lagoon { floes: [quarter_turned(square(300, 300))] })
+  expect distance(landing.edge, xy(330, 400)) <= 3.0
+  expect distance(landing.water, landing.edge + xy(0, 10)) < 0.1
+  expect distance(landing.perch.spot, xy(78, -30)) <= 3.0
+}
+
+test "so does the side that a ridge bars" {
+  lagoon = Lagoon { floes: [quarter_turned(square(300, 300, [east_ridge]))] }
+  expect distance(landing_from(450, 300, lagoon).edge, xy(400, 300)) <= 3.1
+  expect distance(landing_from(330, 450, lagoon).edge, xy(400, 362)) <= 3.0
 }
 
 test "wherever it falls in, it reaches a bare floe's nearest point" (x: u8, y: u8) {
@@ -32,10 +54,33 @@ test "an edge with a ridge isn't free" {
   expect landing_from(385, 300, lagoon).perch.floe == 0
 }
 
+test "nor is one where it would have to stand on a ridge" {
+  // This is 40 from the rim, so it bars the standing spot and not the edge itself.
+  inland = Segment { from: xy(60, -20), to: xy(60, 20) }
+  landing = landing_from(350, 301, Lagoon { floes: [square(200, 300, [inland])] })
+
+  // At 18 to the east of the ridge, a spot has to be 17.3 past its end to be 25 from it.
+  expect landing.perch.spot.x == 78.0 and 37.3 <= landing.perch.spot.y <= 43.3
+}
+
+test "nor is one where it would have to climb over a ridge" {
+  // This ends on the rim, 24 from the middle of it, and leaves room to stand beyond.
+  on_rim = Segment { from: xy(100, -90), to: xy(100, -24) }
+  landing = landing_from(350, 280, Lagoon { floes: [square(200, 300, [west_ridge, on_rim])] })
+  expect landing.edge.x == 300.0 and 301.0 <= landing.edge.y <= 307.0
+}
+
 test "nor is one where another penguin stands" {
   other = Perch { floe: 0, spot: xy(78, 0) }
   landing = landing_from(350, 301, Lagoon { floes: [square(200, 300)] }, [other])
   expect 34.0 <= landing.perch.spot.y <= 40.0
+}
+
+test "it keeps clear of the whole family, whatever order they're in" {
+  family = [xy(-60, 0), xy(78, 0), xy(78, 40)].map(spot => Perch { floe: 0, spot })
+  others = each(family, family.reversed())
+  landing = landing_from(350, 301, Lagoon { floes: [square(200, 300)] }, others)
+  expect -40.0 <= landing.perch.spot.y <= -34.0
 }
 
 test "nor is one that's jammed against a floe or a rock" {

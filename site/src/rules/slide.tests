@@ -1,5 +1,5 @@
 import ./contact { Rock }
-import ./fixtures { east_ridge, square, west_ridge }
+import ./fixtures { east_ridge, quarter_turned, spinning, square, west_ridge }
 import ./geometry { xy }
 
 // Slides east from (x, 300) at 4 units a tick, which skims 128 units of water.
@@ -42,6 +42,47 @@ test "a ridge that faces it across a gap drops it in the water" {
 test "a ridge at its back doesn't hold it" {
   stop = slide_east(Lagoon { floes: [square(200, 300, [west_ridge, east_ridge])] }, x: 120.0)
   expect stop.point.x.is_near(264.0, 0.01)
+}
+
+test "a ridge is hit where its floe has turned it to" {
+  north_ridge = Segment { from: xy(-90, -90), to: xy(90, -90) }
+  stop = slide_east(Lagoon { floes: [quarter_turned(square(200, 300, [north_ridge]))] })
+  expect stop.hit?.obstacle == :ridge and stop.point.x.is_near(264.0, 0.01)
+  expect slide_east(Lagoon { floes: [quarter_turned(square(200, 300, [east_ridge]))] }).hit is none
+}
+
+// What a penguin hits in its next tick east from a point, on a floe that may be moving.
+fn hit_from(x: F64, y: F64, floe: Floe, others: [Perch] = []) -> Obstacle? {
+  var slide = Slide { point: xy(x, y), velocity: xy(480, 0), momentum: Momentum { x: 480_000 } }
+  stop = try slide.advance(Lagoon { floes: [floe] }, others)
+  stop.hit?.obstacle
+}
+
+fn drifting_east(take floe: Floe, speed: Int) -> Floe {
+  center = floe.center
+  floe.shove(Momentum { x: 3400 * speed }, center)
+  floe
+}
+
+test "a ridge that swings into its path stops it, and one that swings away doesn't" {
+  // The penguin passes half a unit clear, where the ridge swings by one unit a tick.
+  floe = square(200, 300, [Segment { from: xy(-90, 0), to: xy(90, 0) }])
+  expect hit_from(260, 325.5, floe) is none
+  expect hit_from(260, 325.5, spinning(floe, 2)) == :ridge
+  expect hit_from(260, 325.5, spinning(floe, -2)) is none
+}
+
+test "a ridge or a penguin that overtakes it stops it" {
+  behind = [Perch { floe: 0, spot: xy(-35, 0) }]
+  expect hit_from(136, 300, drifting_east(square(200, 300, [west_ridge]), 720)) == :ridge
+  expect hit_from(200, 300, drifting_east(square(200, 300), 720), behind) == :penguin
+  expect hit_from(200, 300, square(200, 300), behind) is none
+}
+
+test "a ridge that outruns it doesn't" {
+  floe = square(200, 300, [east_ridge])
+  expect hit_from(264, 300, floe) == :ridge
+  expect hit_from(264, 300, drifting_east(floe, 720)) is none
 }
 
 test "a rock or the slush ends a skim early" {
