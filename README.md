@@ -36,7 +36,7 @@ Tests check that each level can be won in its par, and that random launches end 
 ### Where the brief was silent
 
 - A penguin skims over water for about a quarter of a second before it falls in. A rock, the slush at the lagoon's edge, or a hit while it's over water drops it in at once.
-- An edge is free if it has open water beside it, and no ridge or penguin is in the way. Each rim is tried about every sixth of a penguin's width.
+- An edge is free if it has open water beside it, and not ice, a rock or slush. There also has to be room for a penguin, both on the edge and a step inland, clear of every floe's ridges and penguins. Each rim is tried about every sixth of a penguin's width.
 - A swimmer waits for the ice to stop before it picks an edge. If none at all is free, it goes back to where it stood.
 - The ice moves only during a turn. Currents too run for a moment after each launch, and then wait.
 

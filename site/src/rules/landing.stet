@@ -2,7 +2,7 @@
 import ./family { Perch, penguin_radius }
 import ./floe { Floe }
 import ./geometry { Vector, distance }
-import ./lagoon { Lagoon }
+import ./lagoon { Lagoon, shore }
 import ./slide { ridge_half_width }
 
 // The rim of each floe is tried at steps of no more than this.
@@ -41,13 +41,20 @@ fn is_nearer(landing: Landing, other: Landing, swimmer: Vector) -> Bool {
 
 // An edge is free if it has open water beside it, and no ridge or penguin is in the way.
 fn Landing.is_free(self, lagoon: Lagoon, others: [Perch]) -> Bool {
-  floe = lagoon.floes[@perch.floe]
-  standing = @perch.point(lagoon.floes)
-  is_clear_of_ridges(floe, floe.spot_of(@edge))
-    and is_clear_of_ridges(floe, @perch.spot)
-    and others.all(other => distance(other.point(lagoon.floes), standing) >= 2.0 * penguin_radius)
-    and lagoon.floe_at(@water) is none
-    and not lagoon.has_rock_near(@water, swimming_room)
+  is_open_water(lagoon, @water)
+    and has_room_at(lagoon, others, @edge)
+    and has_room_at(lagoon, others, @perch.point(lagoon.floes))
+}
+
+fn is_open_water(lagoon: Lagoon, point: Vector) -> Bool {
+  shore.contains(point)
+    and lagoon.floe_at(point) is none
+    and not lagoon.has_rock_near(point, swimming_room)
+}
+
+fn has_room_at(lagoon: Lagoon, others: [Perch], point: Vector) -> Bool {
+  others.all(other => distance(other.point(lagoon.floes), point) >= 2.0 * penguin_radius)
+    and lagoon.floes.all(floe => is_clear_of_ridges(floe, floe.spot_of(point)))
 }
 
 fn is_clear_of_ridges(floe: Floe, spot: Vector) -> Bool {

@@ -90,6 +90,23 @@ test "nor is one that's jammed against a floe or a rock" {
   expect 334.0 <= landing_from(300, 301, rocky).edge.y <= 341.0
 }
 
+test "nor is one that's pressed into the slush" {
+  lagoon = Lagoon { floes: [square(1100, 300)] }
+  expect landing_from(1202, 310, lagoon).edge.y == 400.0
+}
+
+test "nor is one that the next floe's ridge leans over" {
+  // There's water to swim in between them, but the ridge is only 22 from the first floe's rim.
+  lagoon = Lagoon { floes: [square(200, 300), square(412, 300, [west_ridge])] }
+  expect landing_from(306, 310, lagoon).edge.y == 400.0
+}
+
+test "nor is one where it would have to climb through a penguin on the rim" {
+  on_rim = Perch { floe: 0, spot: xy(100, 4) }
+  landing = landing_from(350, 320, Lagoon { floes: [square(200, 300)] }, [on_rim])
+  expect 338.0 <= landing.edge.y <= 344.0
+}
+
 test "a floe that's ridged all round has no way up" {
   north = Segment { from: xy(-90, -90), to: xy(90, -90) }
   south = Segment { from: xy(-90, 90), to: xy(90, 90) }
