@@ -1,11 +1,11 @@
 // The game's three rules: each launch recoils, each swim costs a turn, and the family is gathered
 // when it stands on one floe.
 import ./aim { Aim }
-import ./family { Penguin, Perch }
-import ./floe { tick_seconds }
+import ./family { Penguin, Perch, penguin_radius }
+import ./floe { Floe, tick_seconds }
 import ./geometry { Vector, distance }
 import ./lagoon { Lagoon }
-import ./landing { Landing, nearest_free_landing }
+import ./landing { Landing, nearest_free_landing, penguin_fits }
 import ./slide { Slide, Stop }
 
 // The currents run for this long after each launch, so the ice waits while the player thinks.
@@ -39,6 +39,24 @@ pub type Game {
 }
   // No turn ends with a penguin left sliding or in the water.
   claim if @is_at_rest { @motion is :standing }
+
+  // Nobody swims to a spot that's taken by a ridge or another penguin, unless it's going back to
+  // its own.
+  claim if @motion is :swimming(_, goal) | :climbing(_, goal) {
+    0 <= @mover < @penguins.size
+      and (identical(goal.perch, @penguins[@mover].perch)
+        or has_room(@lagoon.floes, @penguins, @mover, goal.perch))
+  }
+
+spec fn has_room(floes: [Floe], family: [Penguin], swimmer: Int, perch: Perch) -> Bool {
+  if not (0 <= perch.floe < floes.size) { return false }
+  point = perch.point(floes)
+  (every i, other in family {
+    i == swimmer
+      or (0 <= other.perch.floe < floes.size
+        and distance(other.perch.point(floes), point) >= 2.0 * penguin_radius)
+  }) and penguin_fits(floes, [], point)
+}
 
 pub fn Game.new(take lagoon: Lagoon, take penguins: List<Penguin>) -> Game {
   Game { lagoon, penguins }
@@ -115,11 +133,33 @@ pub fn Game.tick(edit self) -> Event? {
   // Only a slide ends in the water, and only a launch starts a slide. So nobody pays twice.
   claim if (was_dry and @motion.is_wet()) or @motion is :sliding(_) { (old @motion) is :sliding(_) }
 
+  // A swim begins where the slide ended, once the ice has stopped.
+  claim if (old @motion) is :sliding(slide) and @motion is :treading(point) {
+    result is some(:stopped(stop))
+      and identical(point, stop.point)
+      and identical(
+        point,
+        if stop.hit is none { slide.point + slide.velocity * tick_seconds } else { slide.point },
+      )
+  }
+
+  claim if (old @motion) is :treading(point) {
+    identical(@point_of(@mover), point) and (@motion is :swimming(_, _)) == old @has_ice_stopped()
+  }
+
+  // The ice then stays put, so the edge that it picked stays the nearest free one.
+  claim if @motion is :swimming(_, _) | :climbing(_, _) or (old @motion) is :climbing(_, _) {
+    identical(@lagoon, old @lagoon)
+  }
+
   // A swim makes for the nearest free edge, keeps to it, and ends with the penguin standing there.
   claim match old @motion {
     :treading(point) => @motion is :treading(_)
       or (@motion is :swimming(_, goal)
-        and identical(goal, nearest_free_landing(@lagoon, @other_perches(), point) else goal))
+        and match nearest_free_landing(@lagoon, @other_perches(), point) {
+          some(nearest) => identical(goal, nearest)
+          none => identical(goal.perch, @penguins[@mover].perch)
+        })
     :swimming(_, goal) | :climbing(_, goal) => match @motion {
       :swimming(_, landing) | :climbing(_, landing) => identical(landing, goal)
       else => @motion is :standing and identical(@penguins[@mover].perch, goal.perch)
@@ -130,6 +170,16 @@ pub fn Game.tick(edit self) -> Event? {
   // However the ice moves, the rest of the family keeps its footing.
   claim @penguins.size == old @penguins.size and @mover == old @mover
   claim every i in 0..@penguins.size { i == @mover or identical(@penguins[i], (old @penguins)[i]) }
+
+  // A penguin keeps the perch that it left until it stands again, and is always the same penguin.
+  claim if @motion is not :standing or (old @motion) is :standing {
+    identical(@penguins, old @penguins)
+  }
+
+  claim every i, penguin in @penguins { penguin.member == (old @penguins)[i].member }
+
+  // Nothing moves between turns.
+  claim if old @is_at_rest { identical(self, old self) and result is none }
 
   if @is_at_rest { return none }
   match @motion {
@@ -199,6 +249,12 @@ fn after_stroke(point: Vector, landing: Landing) -> Motion {
 }
 
 fn Game.other_perches(self) -> List<Perch> {
+  // Everyone is there but the penguin that was launched.
+  claim result.size == @penguins.size - 1
+  claim every i, penguin in @penguins {
+    i == @mover or identical(result[if i < @mover { i } else { i - 1 }], penguin.perch)
+  }
+
   var perches = @penguins.map(penguin => penguin.perch)
   perches.remove(@mover)
   perches
@@ -211,6 +267,8 @@ fn Game.is_current_running(self) -> Bool {
 fn Game.has_ice_stopped(self) -> Bool { @lagoon.is_still() and not @is_current_running() }
 
 fn Game.move_ice(edit self) {
+  proved require @motion is :standing | :sliding(_) | :treading(_)
+
   if @is_current_running() { @lagoon.flow() } else { @lagoon.stop_slow_ice() }
   @lagoon.drift()
   @ticks_since_launch += 1
