@@ -10,7 +10,7 @@ pub const ridge_half_width = 8.0
 // A penguin skims over water for this long, so a faster one clears a wider gap.
 pub const skim_ticks = 32
 
-pub data Slide { point: Vector, velocity: Vector, momentum: Momentum, ticks_over_water: Int = 0 }
+pub data Slide { point: Vector, velocity: Vector, momentum: Momentum, ticks_over_water: Size = 0 }
 
 pub type Obstacle = ridge | penguin
 
@@ -22,15 +22,58 @@ pub data Stop { point: Vector, hit: Hit?, perch: Perch? }
 
 // Moves the penguin on by one tick, unless it stops. `others` is where the rest of the family is.
 pub fn Slide.advance(edit self, lagoon: Lagoon, others: [Perch]) -> Stop? {
-  claim @momentum == old @momentum
+  spec floes = lagoon.floes
+  spec before = old self
+  spec hit = if result is some(stop) { stop.hit } else { none }
+
+  // It goes straight on at the same speed, or else stops just short of what it hit.
+  claim @momentum == before.momentum and identical(@velocity, before.velocity)
+  claim identical(
+    @point,
+    if hit is none { before.point + @velocity * tick_seconds } else { before.point },
+  )
+  claim if result is some(stop) { identical(stop.point, @point) }
+
+  // No penguin or ridge is overlooked, and a hit names the floe that carries what was hit.
+  claim match hit {
+    none => every floe in 0..floes.size {
+      not before.meets_penguin(floes, floe, others) and not before.meets_ridge(floes[floe])
+    }
+    some(Hit { obstacle, floe }) => 0 <= floe < floes.size
+      and if obstacle == :ridge {
+        before.meets_ridge(floes[floe])
+      } else {
+        before.meets_penguin(floes, floe, others)
+      }
+  }
+
+  // It stands up just where it stopped, on ice that's under it, and falls in only if there's none.
+  claim if result is some(stop) {
+    match stop.perch {
+      none => not @is_over_ice(floes)
+      some(Perch { floe, spot }) => 0 <= floe < floes.size
+        and floes[floe].covers(@point)
+        and identical(spot, floes[floe].spot_of(@point))
+    }
+  }
+
+  // Over water, it sinks once its skim runs out, or at a rock or the slush.
+  claim if hit is none {
+    @ticks_over_water == (if @is_over_ice(floes) { 0 } else { before.ticks_over_water + 1 })
+      and (result is not none)
+        == (not @is_over_ice(floes)
+          and (@ticks_over_water > skim_ticks
+            or lagoon.has_rock_near(@point, penguin_radius)
+            or not shore.contains(@point)))
+  }
 
   // Only a ridge or another penguin can stop it on the ice.
   claim if result is some(stop) { stop.hit is not none or stop.perch is none }
 
-  if @next_hit(lagoon.floes, others) is some(hit) {
+  if @next_hit(lagoon.floes, others) is some(found) {
     perch =
       lagoon.floe_at(@point).map(floe => Perch { floe, spot: lagoon.floes[floe].spot_of(@point) })
-    return Stop { point: @point, hit, perch }
+    return Stop { point: @point, hit: found, perch }
   }
 
   @point += @velocity * tick_seconds
@@ -66,4 +109,25 @@ fn Slide.runs_into(self, floe: Floe, shape: Segment, reach: F64) -> Bool {
   if distance(next, floe.center) > floe.radius + reach { return false }
   gap = shape.distance_to(floe.spot_of(next))
   gap < reach and gap < shape.distance_to(floe.spot_of(@point))
+}
+
+spec fn Slide.is_over_ice(self, floes: [Floe]) -> Bool {
+  any floe in floes { floe.covers(@point) }
+}
+
+spec fn Slide.meets_ridge(self, floe: Floe) -> Bool {
+  any ridge in floe.ridges { @runs_into(floe, ridge, penguin_radius + ridge_half_width) }
+}
+
+spec fn Slide.meets_penguin(self, floes: [Floe], floe: Int, others: [Perch]) -> Bool {
+  require 0 <= floe < floes.size
+
+  any other in others {
+    other.floe == floe
+      and @runs_into(
+        floes[floe],
+        Segment { from: other.spot, to: other.spot },
+        2.0 * penguin_radius,
+      )
+  }
 }
