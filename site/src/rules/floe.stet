@@ -63,9 +63,17 @@ pub fn Floe.give_at(self, point: Vector, along: Vector) -> F64 {
 // A push that misses the center also sets the floe turning.
 pub fn Floe.shove(edit self, push: Momentum, point: Vector) {
   claim @momentum.x == old @momentum.x + push.x and @momentum.y == old @momentum.y + push.y
+  claim identical(self, Floe { ..old self, momentum: @momentum, spin: @spin })
 
   @momentum = Momentum { x: @momentum.x + push.x, y: @momentum.y + push.y }
   @spin += (point - @center).cross(push.vector()) / @inertia
+}
+
+// A claim can't call a method that edits, so it names a shove by this.
+pub fn Floe.shoved(self, push: Momentum, point: Vector) -> Floe {
+  var floe = self
+  floe.shove(push, point)
+  floe
 }
 
 // Moves the floe out of something that it overlaps, without changing its speed.

@@ -40,6 +40,12 @@ pub type Game {
   // No turn ends with a penguin left sliding or in the water.
   claim if @is_at_rest { @motion is :standing }
 
+  // From start to finish, a slide's velocity is its momentum over the penguin's mass.
+  claim if @motion is :sliding(slide) {
+    @penguins.get(@mover) is some(slider)
+      and identical(slide.velocity, slide.momentum.vector() / slider.member.mass)
+  }
+
   // Nobody swims to a spot that's taken by a ridge or another penguin, unless it's going back to
   // its own.
   claim if @motion is :swimming(_, goal) | :climbing(_, goal) {
@@ -108,6 +114,16 @@ pub fn Game.launch(edit self, aim: Aim) -> Bool {
       and @lagoon.floes[under].momentum.y == before[under].momentum.y - slide.momentum.y
   }
 
+  // Both pushes act where the penguin stood, so one that's off center turns the floe.
+  claim if result {
+    @motion is :sliding(slide)
+      and identical(slide.point, launched.perch.point(before))
+      and identical(
+        @lagoon.floes[under],
+        before[under].shoved(slide.momentum.opposite(), slide.point),
+      )
+  }
+
   // No other ice is disturbed, and nobody is lost or moved.
   claim every i in 0..before.size { i == under or identical(@lagoon.floes[i], before[i]) }
   claim identical(@penguins, old @penguins)
@@ -133,10 +149,24 @@ pub fn Game.tick(edit self) -> Event? {
   // Only a slide ends in the water, and only a launch starts a slide. So nobody pays twice.
   claim if (was_dry and @motion.is_wet()) or @motion is :sliding(_) { (old @motion) is :sliding(_) }
 
+  // A slide keeps the momentum that its floe lost, until it stops.
+  claim if @motion is :sliding(slide) {
+    (old @motion) is :sliding(earlier) and slide.momentum == earlier.momentum
+  }
+
+  // Each stop is reported once, and the penguin is then where the report says.
+  claim (result is some(:stopped(_)))
+    == ((old @motion) is :sliding(_) and @motion is not :sliding(_))
+  claim if result is some(:stopped(stop)) {
+    match stop.perch {
+      some(perch) => @motion is :standing and identical(@penguins[@mover].perch, perch)
+      none => @motion is :treading(point) and identical(point, stop.point)
+    }
+  }
+
   // A swim begins where the slide ended, once the ice has stopped.
   claim if (old @motion) is :sliding(slide) and @motion is :treading(point) {
     result is some(:stopped(stop))
-      and identical(point, stop.point)
       and identical(
         point,
         if stop.hit is none { slide.point + slide.velocity * tick_seconds } else { slide.point },
@@ -202,13 +232,25 @@ pub fn Game.tick(edit self) -> Event? {
 }
 
 fn Game.slide_on(edit self, take slide: Slide) -> Stop? {
-  proved require not @is_at_rest
+  proved require identical(@motion, :sliding(slide))
 
   // The floe whose ridge or penguin stops a slide gets all of its momentum.
   spec before = old @lagoon.floes
   claim if result is some(stop) and stop.hit is some(hit) {
     @lagoon.floes[hit.floe].momentum.x == before[hit.floe].momentum.x + old slide.momentum.x
       and @lagoon.floes[hit.floe].momentum.y == before[hit.floe].momentum.y + old slide.momentum.y
+  }
+
+  // It's pushed at the place where the penguin stopped, and no other floe is pushed at all.
+  claim every i, floe in before {
+    identical(
+      @lagoon.floes[i],
+      if result is some(stop) and stop.hit?.floe == i {
+        floe.shoved(old slide.momentum, stop.point)
+      } else {
+        floe
+      },
+    )
   }
 
   stop = slide.advance(@lagoon, @other_perches()) else {

@@ -30,6 +30,27 @@ test "a launch sends the floe the other way, with the penguin's mass times its s
   expect not game.launch(east) and game.turns() == 1
 }
 
+test "for every penguin and every aim, the slide and the recoil balance" {
+  (member, mass) =
+    each((Member.mabel, 1000.0), (:bruno, 1500.0), (:otto, 1000.0), (:pip, 550.0), (:dot, 550.0))
+  lagoon = Lagoon { floes: [square(300, 300), square(900, 300)] }
+  for strength in 1..=10 {
+    for heading in 0..360 {
+      var game = Game(lagoon, [penguin(:pip, 1, 0, 0), penguin(member, 0, 70, -40)])
+      expect game.launch(Aim { penguin: 1, heading, strength })
+      angle = F64(heading).to_radians()
+      velocity = xy(angle.sin(), -angle.cos()) * F64(160 + 40 * strength)
+
+      // The square weighs 3,400, and its moment of inertia is 34 million.
+      floe = game.lagoon.floes[0]
+      expect (floe.velocity() * 3400.0 + velocity * mass).length() < 1.0
+      expect (floe.spin * 34e6 + xy(70, -40).cross(velocity * mass)).abs() < 100.0
+      _ = game.tick()
+      expect distance(game.point_of(1), xy(370, 260) + velocity / 120.0) < 1e-4
+    }
+  }
+}
+
 test "hitting a ridge carries its floe along and turns it" {
   var game = mabel_facing(square(560, 300, [east_ridge]))
   play(edit game, east)
