@@ -1,9 +1,8 @@
+import random
 import ../rules/aim { Aim, Heading, Strength }
-import ../rules/floe { Floe }
 import ../rules/forecast { forecast }
+import ./referee { play_fair_turn }
 import ../rules/game { Game }
-import ../rules/geometry { Vector }
-import ../rules/lagoon { shore }
 
 test "every level can be won in its par, and no sooner along that route" {
   level = levels[each(0..levels.size)]
@@ -26,47 +25,48 @@ test "every level starts with its penguins on the ice, and no floe touching anyt
   expect lagoon == level.lagoon
 }
 
-// A floe may graze another or the shore, by less than the raggedness that it's drawn with.
-const graze = 3.0
-
-fn expect_sound_ice(game: Game) {
-  floes = game.lagoon.floes
-  for penguin in game.penguins {
-    expect floes[penguin.perch.floe].outline.contains(penguin.perch.spot)
-  }
-
-  for i, floe in floes {
-    for corner in floe.outline.corners().map(spot => floe.point_of(spot)) {
-      expect shore.sides.all(side => side.depth_of(corner) > -graze)
-      for j, other in floes { expect i == j or not is_deep_inside(other, corner) }
-    }
-  }
-}
-
-fn is_deep_inside(floe: Floe, point: Vector) -> Bool {
-  floe.outline.sides.all(side => side.depth_of(floe.spot_of(point)) > graze)
-}
-
-test "any launch is over in ten seconds, costs one turn or two, and leaves everyone on sound ice" (
-  level: u8,
+test "any launch keeps the rules, is over in ten seconds, and leaves everyone on sound ice" (
+  index: u8,
   launches: [(u8, Heading, Strength); 4],
 ) {
   set_time_limit(120s)
-  var game = levels[Int(level) % levels.size].start()
+  var game = levels[Int(index) % levels.size].start()
   for (penguin, heading, strength) in launches {
-    turns_before = game.turns()
-    if not game.launch(Aim { penguin: Int(penguin) % game.penguins.size, heading, strength }) {
+    if not play_fair_turn(
+      edit game,
+      level.aim(Int(penguin) % game.penguins.size, heading, strength),
+    ) {
       break
     }
-
-    var was_wet = false
-    for _ in 0..1200 {
-      _ = game.tick()
-      was_wet = was_wet or game.motion.is_wet()
-    }
-
-    expect game.is_at_rest
-    expect game.turns() - turns_before == (if was_wet { 2 } else { 1 })
-    expect_sound_ice(game)
   }
+}
+
+// It takes a long game to turn the floes, jam them together and crowd the rims.
+test "so does every launch of some long games on each level" {
+  set_time_limit(120s)
+  index = each(0..levels.size)
+  var rng = random.new(index)
+  for _ in 0..10 {
+    var game = levels[index].start()
+    for _ in 0..20 {
+      launch = level.aim(rng.below(game.penguins.size), rng.below(360), 1 + rng.below(10))
+      if not play_fair_turn(edit game, launch) { break }
+    }
+  }
+}
+
+fn after_fair_turns(title: Str, launches: [Aim]) -> Game {
+  var game = (levels.first_where(level => level.title == title) else panic("no such level")).start()
+  for launch in launches { expect play_fair_turn(edit game, launch) }
+  game
+}
+
+test "swims that once came out through a penguin, from the slush and under a ridge" {
+  _ = after_fair_turns("Stepping Stone", [level.aim(1, 31, 4), level.aim(2, 55, 10)])
+  _ = after_fair_turns("Open Flippers", [
+    level.aim(2, 52, 9), level.aim(1, 203, 2), level.aim(4, 179, 9), level.aim(1, 28, 6),
+  ])
+  _ = after_fair_turns("Slow Boat", [
+    level.aim(0, 357, 3), level.aim(3, 266, 2), level.aim(4, 147, 2), level.aim(3, 7, 7),
+  ])
 }
