@@ -1,6 +1,7 @@
 import random
 import ../rules/aim { Aim, Heading, Strength }
 import ../rules/forecast { forecast }
+import ./chart { chart_for }
 import ./referee { play_fair_turn }
 import ../rules/game { Game }
 
@@ -23,6 +24,28 @@ test "every level starts with its penguins on the ice, and no floe touching anyt
   var lagoon = copy level.lagoon
   lagoon.drift()
   expect lagoon == level.lagoon
+}
+
+test "every level starts with its family apart, and room for each of them" {
+  game = levels[each(0..levels.size)].start()
+  expect game.can_launch() and game.turns() == 0
+  for penguin in 0..game.penguins.size { expect room_around(game, penguin) >= 0.0 }
+}
+
+fn room_around(game: Game, penguin: Int) -> F64 {
+  chart_for(game, penguin).room_at(game.point_of(penguin))
+}
+
+test "every floe is convex with its corners clockwise, as the geometry assumes" {
+  for floe in levels[each(0..levels.size)].lagoon.floes {
+    for side in floe.outline.sides {
+      expect floe.outline.corners().all(corner => side.depth_of(corner) > -1e-9)
+    }
+  }
+}
+
+test "no two levels share a title, which would make them share a best result" {
+  expect Set.of(levels.map(it => it.title)).size == levels.size
 }
 
 test "any launch keeps the rules, is over in ten seconds, and leaves everyone on sound ice" (
@@ -55,18 +78,32 @@ test "so does every launch of some long games on each level" {
   }
 }
 
-fn after_fair_turns(title: Str, launches: [Aim]) -> Game {
+fn after_fair_turns(title: Str, launches: [(Int, Heading, Strength)]) -> Game {
   var game = (levels.first_where(level => level.title == title) else panic("no such level")).start()
-  for launch in launches { expect play_fair_turn(edit game, launch) }
+  for (penguin, heading, strength) in launches {
+    expect play_fair_turn(edit game, Aim { penguin, heading, strength })
+  }
+
   game
 }
 
 test "swims that once came out through a penguin, from the slush and under a ridge" {
-  _ = after_fair_turns("Stepping Stone", [level.aim(1, 31, 4), level.aim(2, 55, 10)])
-  _ = after_fair_turns("Open Flippers", [
-    level.aim(2, 52, 9), level.aim(1, 203, 2), level.aim(4, 179, 9), level.aim(1, 28, 6),
+  _ = after_fair_turns("Stepping Stone", [(1, 31, 4), (2, 55, 10)])
+  _ = after_fair_turns("Open Flippers", [(2, 52, 9), (1, 203, 2), (4, 179, 9), (1, 28, 6)])
+  _ = after_fair_turns("Slow Boat", [(0, 357, 3), (3, 266, 2), (4, 147, 2), (3, 7, 7)])
+}
+
+test "a penguin on the rim can still leave when another floe's ridge has drifted against it" {
+  start = after_fair_turns("The Long Night", [
+    (1, 24, 1), (2, 331, 5), (2, 345, 1), (3, 313, 7), (1, 235, 9),
   ])
-  _ = after_fair_turns("Slow Boat", [
-    level.aim(0, 357, 3), level.aim(3, 266, 2), level.aim(4, 147, 2), level.aim(3, 7, 7),
-  ])
+  expect room_around(start, 2) < -4.0
+  var escapes = 0
+  for heading in 0..360 by 30 {
+    var game = copy start
+    expect play_fair_turn(edit game, Aim { penguin: 2, heading, strength: 5 })
+    if room_around(game, 2) >= 0.0 { escapes += 1 }
+  }
+
+  expect escapes > 0
 }
