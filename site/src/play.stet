@@ -99,7 +99,7 @@ pub fn advance(seconds: F64) {
     feedback.after_tick(@game, event)
     if event is not none and @game.is_gathered() {
       @aim = none
-      progress.record_win(@level, @game.turns())
+      progress.record_win(@level, @game)
     }
   }
 }

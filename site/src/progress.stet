@@ -2,6 +2,7 @@
 import storage
 import ./levels/level { Level }
 import ./levels/levels { levels }
+import ./rules/game { Game }
 import ./rules/score { Bests, stars_for }
 
 live bests = storage.slot("bests", Bests {})
@@ -16,4 +17,8 @@ pub fn stars_of(level: Level) -> Int {
 
 pub fn first_level_left() -> Int? { levels.find_where(level => best_of(level) is none) }
 
-pub fn record_win(level: Level, turns: Int) { @bests.change(it => it.record(level.title, turns)) }
+pub fn record_win(level: Level, game: Game) {
+  proved require game.is_gathered()
+
+  @bests.change(it => it.record(level.title, game.turns()))
+}

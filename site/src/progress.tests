@@ -38,6 +38,14 @@ test "only the best result is kept, and a reload goes on from the first level th
   expect text(tab, "#level-1 small") == "Best 1, par 1" and text(tab, "#level-2 small") == "Par 2"
 }
 
+test "Undo takes a win off the board, but not out of the best results" {
+  tab = open_game()
+  win_first_level(tab)
+  tab.click("Undo")
+  expect turns(tab) == 0 and not tab.is_visible("All together!") and is_mabel_at(tab, 440, 370)
+  expect tab.stored(:local, "bests") == `{"turns":{"First Slide":1}}`
+}
+
 test "the picker adds up the stars" {
   tab = open_game()
   tab.store(:local, "bests", `{"turns":{"First Slide":9,"Chicks First":4,"The Ferry":2,"Gone":1}}`)

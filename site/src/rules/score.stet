@@ -7,6 +7,8 @@ pub const most_stars = 3
 const leeway = 2
 
 pub fn stars_for(turns: Int, par: Int) -> Int {
+  claim 1 <= result <= 3 and (result == 3) == (turns <= par) and (result >= 2) == (turns <= par + 2)
+
   if turns <= par { most_stars } else if turns <= par + leeway { 2 } else { 1 }
 }
 
@@ -21,6 +23,9 @@ pub fn Bests.record(edit self, level: Str, turns: Int) {
 
   // No best is ever lost or made worse.
   claim every title, before in old @turns { @turns.get(title) is some(after) and after <= before }
+
+  // Nor does a win count for any other level.
+  claim every title, after in @turns { title == level or (old @turns).get(title) == after }
 
   if @turns.get(level) is some(best) and best <= turns { return }
   @turns[level] = turns
