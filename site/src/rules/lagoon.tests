@@ -34,6 +34,30 @@ test "the shore keeps a floe in the lagoon" {
   expect corners(lagoon.floes[0]).all(corner => corner.x <= width + 0.5)
 }
 
+test "a floe that's already leaving a floe, a rock or the shore isn't held back" {
+  var lagoon = each(
+    Lagoon { floes: [square(300, 300), square(495, 330)] },
+    Lagoon { floes: [square(300, 300)], rocks: [Rock { center: xy(425, 300), radius: 30 }] },
+    Lagoon { floes: [square(1105, 300)] },
+  )
+  center = lagoon.floes[0].center
+  lagoon.floes[0].shove(Momentum { x: -408_000 }, center)
+  lagoon.drift()
+
+  // It still overlaps by four units after its step, but loses just the water's 1.8%.
+  expect lagoon.floes[0].momentum == Momentum { x: -400_656 }
+}
+
+test "a point is near a rock if it's near any one of them" {
+  lagoon = Lagoon {
+    floes: [],
+    rocks: [100.0, 500.0].map(x => Rock { center: xy(x, 300), radius: 30 }),
+  }
+
+  expect lagoon.has_rock_near(xy(139, 300), 10) and lagoon.has_rock_near(xy(500, 261), 10)
+  expect not lagoon.has_rock_near(xy(141, 300), 10)
+}
+
 test "a current carries only the floes that are in it" {
   stream = Current { path: Segment { from: xy(300, 0), to: xy(300, 680) }, reach: 100 }
   var lagoon = Lagoon { floes: [square(350, 200), square(700, 200)], currents: [stream] }
