@@ -164,7 +164,7 @@ pub fn Game.tick(edit self) -> Event? {
     }
   }
 
-  // A swim begins where the slide ended, once the ice has stopped.
+  // A swim begins where the slide ended.
   claim if (old @motion) is :sliding(slide) and @motion is :treading(point) {
     result is some(:stopped(stop))
       and identical(
@@ -173,6 +173,7 @@ pub fn Game.tick(edit self) -> Event? {
       )
   }
 
+  // The penguin stays there until the ice has stopped, and then sets off.
   claim if (old @motion) is :treading(point) {
     identical(@point_of(@mover), point) and (@motion is :swimming(_, _)) == old @has_ice_stopped()
   }
