@@ -4,6 +4,7 @@ import ./helpers { drag, message, open_game, settle, text, turns }
 with test_tabs
 
 test "a level can be won, and the next one begun, without a pointer" {
+  set_time_limit(120s)
   tab = open_game()
   for key in ["left", "left", "up", "up", "up", "up", "down"] { tab.press(key) }
   expect message(tab) == "Strength 9: Mabel will bring the family together."

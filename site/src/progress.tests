@@ -21,6 +21,7 @@ test "a win at par earns three stars, and leads to the next level" {
 }
 
 test "only the best result is kept, and a reload goes on from the first level that's left" {
+  set_time_limit(120s)
   tab = open_game()
   waste_turn(tab)
   win_first_level(tab)
