@@ -14,6 +14,18 @@ test "a swimmer makes for the nearer of two floes" {
   expect landing.perch.floe == 1 and distance(landing.perch.spot, xy(-78, 30)) <= 3.0
 }
 
+test "it does so even if that's only just nearer" {
+  lagoon = Lagoon { floes: [square(200, 300), square(430, 303)] }
+  expect landing_from(314.9, 300, lagoon).perch.floe == 0
+  expect landing_from(315.1, 303, lagoon).perch.floe == 1
+}
+
+test "it climbs out between two penguins, if there's only just room" {
+  others = [xy(78, -35), xy(78, 35)].map(spot => Perch { floe: 0, spot })
+  landing = landing_from(350, 310, Lagoon { floes: [square(200, 300)] }, others)
+  expect distance(landing.edge, xy(300, 301)) < 0.1
+}
+
 test "every side of every floe is a way out" {
   floes = List.filled_by(8, i => square(150.0 + 300.0 * F64(i % 4), 180.0 + 300.0 * F64(i / 4)))
   index = each(0..floes.size)
