@@ -44,7 +44,7 @@ fn place(floe: Floe, spot: Vector) -> Vector {
   floe.center + xy(angle.cos(), angle.sin()) * spot.length()
 }
 
-fn Line.gap_to(self, point: Vector) -> F64 {
+pub fn Line.gap_to(self, point: Vector) -> F64 {
   span = @to - @from
   if (point - @from).dot(span) <= 0.0 { return (point - @from).length() }
   if (point - @to).dot(span) >= 0.0 { return (point - @to).length() }

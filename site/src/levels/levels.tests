@@ -93,6 +93,12 @@ test "swims that once came out through a penguin, from the slush and under a rid
   _ = after_fair_turns("Slow Boat", [(0, 357, 3), (3, 266, 2), (4, 147, 2), (3, 7, 7)])
 }
 
+test "swims with a near tie between floes, or a narrow way out" {
+  (title, launch) =
+    each(("First Slide", (0, 4, 8)), ("Stepping Stone", (2, 87, 9)), ("Stepping Stone", (2, 68, 7)))
+  _ = after_fair_turns(title, [launch])
+}
+
 test "a penguin on the rim can still leave when another floe's ridge has drifted against it" {
   start = after_fair_turns("The Long Night", [
     (1, 24, 1), (2, 331, 5), (2, 345, 1), (3, 313, 7), (1, 235, 9),

@@ -12,6 +12,9 @@ const graze = 3.0
 // In one tick, nothing closes on anything else by more than this.
 const longest_step = 15.0
 
+// A swimmer may keep this much further from something than it has to.
+const berth = 0.01
+
 const rounding = 1e-6
 const ten_seconds = 1200
 
@@ -90,10 +93,9 @@ fn expect_nearest_free_edge(game: Game, splash: Vector, edge: Vector) {
   expect inland.length().is_near(22.0, rounding)
   expect room_to_spare(chart, edge, inland / -22.0) > -rounding
 
-  // Rims are tried every 6 units, so only a shorter stretch may be missed.
   for plate in chart.plates {
     for side in plate.rim {
-      expect longest_free_stretch(chart, side, splash, (edge - splash).length() - rounding) < 6
+      expect free_edge_within(chart, side, splash, (edge - splash).length() - berth) is none
     }
   }
 }
@@ -105,23 +107,20 @@ fn room_to_spare(chart: Chart, edge: Vector, outward: Vector) -> F64 {
   min(to_swim, min(chart.room_at(edge), chart.room_at(edge - outward * 22.0)))
 }
 
-// Of the part of a side that's within reach of the splash. Points that are a unit apart, and have
-// half a unit to spare, have only free ones between them.
-fn longest_free_stretch(chart: Chart, side: Line, splash: Vector, reach: F64) -> Int {
+// Walks along a side, a quarter of a unit at a time.
+fn free_edge_within(chart: Chart, side: Line, splash: Vector, reach: F64) -> Vector? {
+  if side.gap_to(splash) >= reach { return none }
   length = (side.to - side.from).length()
   along = (side.to - side.from) / length
-  var longest = 0, start = 0
-  for at in 0..=length.floor().to_int_clamped() {
-    edge = side.from + along * F64(at)
+  for step in 0..=(4.0 * length).floor().to_int_clamped() {
+    edge = side.from + along * (F64(step) / 4.0)
     if (edge - splash).length() < reach
-        and room_to_spare(chart, edge, xy(along.y, -along.x)) > 0.5 {
-      longest = max(longest, at - start)
-    } else {
-      start = at + 1
+        and room_to_spare(chart, edge, xy(along.y, -along.x)) > berth {
+      return edge
     }
   }
 
-  longest
+  none
 }
 
 pub fn expect_nothing_overlaps(game: Game) {
