@@ -26,21 +26,21 @@ The proofs are about calls that return. They don't rule out a panic, or a turn t
 | Every launch gives the floe an equal and opposite push. | The penguin's floe loses exactly the momentum that the penguin is given, by a push where it stood, and no other floe changes. The slide starts there, and until it stops, its velocity is that momentum over the penguin's mass. | That this momentum matches the aim, which is tried for every penguin and every aim. How a floe that's been pushed moves and turns. |
 | A penguin slides until a ridge or another penguin stops it. | Each step of a slide goes straight on, unless it runs into one of the ridges or penguins, and none of them is overlooked. After a hit, the penguin stands where it stopped, or falls in if there's no ice there. The floe that's hit gains all of the slide's momentum, and no other gains any. Without a hit, a slide ends only over water, exactly when the skim runs out or reaches a rock or the slush. When two floes bump, one gains what the other loses. | Whether it runs into a given ridge or penguin, whose floe may be moving. That the game gives each step the whole lagoon and family, and moves the ice between steps. |
 | A penguin that falls in costs exactly one extra turn. | A whole turn costs one if the slide ends on the ice, and two if it ends in the water. Nothing else costs any. | The count that the page shows. |
-| It swims to the nearest free edge. | The swim begins where the penguin fell in. Places are tried at even steps along every side of every floe, and each is judged free exactly as described below. It heads for a free one, no free one is nearer, and that's where it stands when the swim ends, with the ice unmoved. It goes back to its old spot instead only if none is free. Otherwise, it never climbs out on top of a penguin or a ridge. | That those places lie on the rim and are close enough together, and that the spot it stands on is on the ice. Telling when the ice has stopped. |
+| It swims to the nearest free edge. | The swim begins where the penguin fell in. The places that are tried include the nearest point of every side of every floe, and each is judged free exactly as described below. It heads for a free one, no free one among them is nearer, and that's where it stands when the swim ends, with the ice unmoved. It goes back to its old spot instead only if none of them is free. Otherwise, it never climbs out on top of a penguin or a ridge. | That those places lie on the rim and include both ends of every free stretch, and that the spot it stands on is on the ice. Telling when the ice has stopped. |
 | The family is gathered only when all stand on the same floe. | It counts as gathered exactly when nobody is sliding or swimming and all have the same floe. Penguins that weren't launched keep their spots. The page asks to save a win only for a gathered family. | That the page does show the win, and saves it under the right level with the right turns. |
 
 It's also proved that time passing between turns changes nothing, that a number of turns earns the stars described above, and that recording a win never loses a best result, makes one worse or changes another level's.
 
 Tests check that each level can be won in its par. A par is the shortest route that a search found, so it may be possible to beat one.
 
-A referee in site/src/levels/ watches about two thousand random launches tick by tick, and measures them with a geometry of its own. It checks each slide's path and stop, that a swimmer comes out at a free edge and passes up no nearer stretch of one, and that the turn ends within ten seconds, as it was forecast. After each turn, everyone has to be on the ice and clear of their floe's ridges and penguins, and no floe may be on a rock, the slush or another floe. It allows a penguin to overlap by 3 units, and a floe by half of one. A penguin is 34 wide.
+A referee in site/src/levels/ watches about two thousand random launches tick by tick, and measures them with a geometry of its own. It checks each slide's path and stop, that a swimmer comes out at a free edge and passes up no nearer one, and that the turn ends within ten seconds, as it was forecast. After each turn, everyone has to be on the ice and clear of their floe's ridges and penguins, and no floe may be on a rock, the slush or another floe. It allows a penguin to overlap by 3 units, and a floe by half of one. A penguin is 34 wide.
 
 Page tests play by mouse, touch and keys, and read back the words, the figures and pixels of the canvas. They run the code for the sounds, but nobody has listened to those.
 
 ### Where the brief was silent
 
 - A penguin skims over water for about a quarter of a second before it falls in. A rock, the slush at the lagoon's edge, or a hit while it's over water drops it in at once.
-- An edge is free if it has open water beside it, and not ice, a rock or slush. There also has to be room for a penguin, both on the edge and a step inland, clear of every floe's ridges and penguins. Each rim is tried about every sixth of a penguin's width.
+- An edge is free if it has open water beside it, and not ice, a rock or slush. There also has to be room for a penguin, both on the edge and a step inland, clear of every floe's ridges and penguins. A gap with only a thousandth of a unit to spare may be passed up.
 - A swimmer waits for the ice to stop before it picks an edge. If none at all is free, it goes back to where it stood.
 - A standing penguin doesn't fend off ice. If it's on the very rim, it leans out over the water, and may drift into overlapping a rock, or another floe's ridge or penguin. It keeps its spot, and can slide away.
 - A slide looks one tick ahead. If a floe bounces off something in that tick, the penguin may stop a unit or two inside what it hits.

@@ -44,6 +44,15 @@ test "every floe is convex with its corners clockwise, as the geometry assumes" 
   }
 }
 
+test "no floe has a corner so sharp that a step inland from it leaves the ice" {
+  for floe in levels[each(0..levels.size)].lagoon.floes {
+    sides = floe.outline.sides
+    for i, side in sides {
+      expect side.outward.dot(sides[(i + 1) % sides.size].outward) > 0.0
+    }
+  }
+}
+
 test "no two levels share a title, which would make them share a best result" {
   expect Set.of(levels.map(it => it.title)).size == levels.size
 }
@@ -100,8 +109,8 @@ test "swims with a near tie between floes, or a narrow way out" {
 }
 
 test "a penguin on the rim can still leave when another floe's ridge has drifted against it" {
-  start = after_fair_turns("The Long Night", [
-    (1, 24, 1), (2, 331, 5), (2, 345, 1), (3, 313, 7), (1, 235, 9),
+  start = after_fair_turns("Revolving Door", [
+    (0, 121, 9), (1, 218, 3), (0, 214, 8), (0, 357, 10), (2, 203, 3), (0, 232, 7),
   ])
   expect room_around(start, 2) < -4.0
   var escapes = 0

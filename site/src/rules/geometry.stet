@@ -26,6 +26,32 @@ pub fn Segment.nearest_to(self, point: Vector) -> Vector {
 
 pub fn Segment.distance_to(self, point: Vector) -> F64 { distance(point, @nearest_to(point)) }
 
+// The shares of the way along at which this comes within `reach` of a shape, or leaves it. They're
+// found on whole lines and circles, so there may be others among them.
+pub fn Segment.crossings_around(self, shape: Segment, reach: F64) -> List<F64> {
+  var shares = List<F64>()
+  if shape.distance_to(@from) > @length() + reach { return shares }
+  span = @to - @from
+
+  // There's a circle around each end of the shape.
+  for end in [shape.from, shape.to] {
+    middle = (end - @from).dot(span) / span.length_squared()
+    slack = reach * reach - (@point_at(middle) - end).length_squared()
+    if slack <= 0.0 { continue }
+    half_chord = slack.sqrt() / @length()
+    shares.extend([middle - half_chord, middle + half_chord])
+  }
+
+  // And there's a line along each of its flanks.
+  across = (shape.to - shape.from).perpendicular().normalize_or_zero()
+  if span.dot(across) != 0.0 {
+    gap = (shape.from - @from).dot(across)
+    for flank in [-reach, reach] { shares.push((gap + flank) / span.dot(across)) }
+  }
+
+  shares
+}
+
 // A side of an outline, with the unit vector that points out through it.
 pub data Side { segment: Segment, outward: Vector }
 

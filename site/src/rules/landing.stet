@@ -1,22 +1,20 @@
 // Where a penguin that has fallen in gets out again.
+import ./barriers { Barriers }
 import ./family { Perch, penguin_radius }
 import ./floe { Floe }
 import ./geometry { Side, Vector, distance }
 import ./lagoon { Lagoon, shore }
 import ./slide { ridge_half_width }
 
-// The rim of each floe is tried at steps of no more than this.
-const landing_spacing = 6.0
-
-const inland_step = penguin_radius + 5.0
-const swimming_room = 10.0
+pub const inland_step = penguin_radius + 5.0
+pub const swimming_room = 10.0
 
 // A way out, which goes from the `water`, over the `edge` and onto the `perch`.
 pub data Landing { water: Vector, edge: Vector, perch: Perch }
 
 // `others` is where the rest of the family stands.
 pub fn nearest_free_landing(lagoon: Lagoon, others: [Perch], swimmer: Vector) -> Landing? {
-  spec all = ways_out(lagoon.floes)
+  spec all = landings(lagoon, others, swimmer)
   claim (result is none) == every landing in all { not landing.is_free(lagoon, others) }
   claim if result is some(chosen) {
     chosen.is_free(lagoon, others)
@@ -28,8 +26,19 @@ pub fn nearest_free_landing(lagoon: Lagoon, others: [Perch], swimmer: Vector) ->
       }
   }
 
+  // It never swims further than it would to go straight to any side that's free there.
+  claim every index, floe in lagoon.floes {
+    every side in floe.outline.sides {
+      straight = straight_way(floe, index, side, swimmer)
+      if straight.is_free(lagoon, others) {
+        result is some(chosen)
+          and not (distance(straight.edge, swimmer) < distance(chosen.edge, swimmer))
+      }
+    }
+  }
+
   var nearest: Landing? = none
-  for landing in landings(lagoon.floes) {
+  for landing in landings(lagoon, others, swimmer) {
     if nearest is some(best) and not is_nearer(landing, best, swimmer) { continue }
     if landing.is_free(lagoon, others) { nearest = landing }
   }
@@ -84,63 +93,79 @@ fn is_clear_of_ridges(floe: Floe, spot: Vector) -> Bool {
   floe.ridges.all(ridge => ridge.distance_to(spot) >= penguin_radius + ridge_half_width)
 }
 
-fn landings(floes: [Floe]) -> List<Landing> {
-  claim identical(result, ways_out(floes))
+// The nearest free place on a side is either its nearest point, or an end of a free stretch.
+fn landings(lagoon: Lagoon, others: [Perch], swimmer: Vector) -> List<Landing> {
+  spec floes = lagoon.floes
+  claim every i, floe in floes {
+    has_straight_ways(result, floe, i, floe.outline.sides, swimmer)
+  }
 
+  claim every landing in result { is_way_out(floes, landing) }
+
+  barriers = Barriers(lagoon, others)
   var found = List<Landing>()
-  for index, floe in floes {
-    invariant identical(found, ways_onto_first(floes, index))
+  for index, floe in lagoon.floes {
+    invariant every i in 0..index {
+      has_straight_ways(found, floes[i], i, floes[i].outline.sides, swimmer)
+    }
+
+    invariant every landing in found { is_way_out(floes, landing) }
 
     for at, side in floe.outline.sides {
-      invariant identical(
-        found,
-        ways_onto_first(floes, index) + ways_over(floe, index, floe.outline.sides[..at]),
-      )
-
-      spec earlier = found
-      count = (side.segment.length() / landing_spacing).ceil().to_int_clamped()
-      for step in 0..count {
-        invariant identical(
-          found,
-          earlier + range_list(0, step).map(i => way_out(floe, index, side, i)),
-        )
-
-        spot = side.segment.point_at((F64(step) + 0.5) / F64(count))
-        found.push(Landing {
-          water: floe.point_of(spot + side.outward * swimming_room),
-          edge: floe.point_of(spot),
-          perch: Perch { floe: index, spot: spot - side.outward * inland_step },
-        })
+      invariant every i in 0..index {
+        has_straight_ways(found, floes[i], i, floes[i].outline.sides, swimmer)
       }
+
+      invariant has_straight_ways(found, floe, index, floe.outline.sides[..at], swimmer)
+      invariant every landing in found { is_way_out(floes, landing) }
+
+      found.push(landing_at(floe, index, side, side.segment.nearest_to(floe.spot_of(swimmer))))
+      found.append(
+        barriers.limits_along(floe, side).map(spot => landing_at(floe, index, side, spot))
+      )
     }
   }
 
   found
 }
 
-// There's a way out for every step along every side of every floe.
-spec fn ways_out(floes: [Floe]) -> [Landing] { ways_onto_first(floes, floes.size) }
+fn landing_at(floe: Floe, index: Size, side: Side, spot: Vector) -> Landing {
+  claim identical(result, way_out(floe, index, side, spot))
 
-spec fn ways_onto_first(floes: [Floe], count: Int) -> [Landing] {
-  require 0 <= count <= floes.size
-
-  range_list(0, count).flat_map(i => ways_over(floes[i], i, floes[i].outline.sides))
+  Landing {
+    water: floe.point_of(spot + side.outward * swimming_room),
+    edge: floe.point_of(spot),
+    perch: Perch { floe: index, spot: spot - side.outward * inland_step },
+  }
 }
 
-spec fn ways_over(floe: Floe, index: Size, sides: [Side]) -> [Landing] {
-  sides.flat_map(side => range_list(0, steps_along(side)).map(i => way_out(floe, index, side, i)))
+spec fn has_straight_ways(
+  ways: [Landing],
+  floe: Floe,
+  index: Size,
+  sides: [Side],
+  swimmer: Vector,
+) -> Bool {
+  every side in sides {
+    any landing in ways { identical(landing, straight_way(floe, index, side, swimmer)) }
+  }
 }
 
-spec fn steps_along(side: Side) -> Int {
-  (distance(side.segment.from, side.segment.to) / landing_spacing).ceil().to_int_clamped()
+spec fn straight_way(floe: Floe, index: Size, side: Side, swimmer: Vector) -> Landing {
+  way_out(floe, index, side, side.segment.nearest_to(floe.spot_of(swimmer)))
 }
 
-// It crosses the side squarely, in the middle of a step. All three of its points are fixed to the
-// floe, so they turn with it.
-spec fn way_out(floe: Floe, index: Size, side: Side, step: Int) -> Landing {
-  require 0 <= step < steps_along(side)
+spec fn is_way_out(floes: [Floe], landing: Landing) -> Bool {
+  any index, floe in floes {
+    any side in floe.outline.sides {
+      any spot: Vector { identical(landing, way_out(floe, index, side, spot)) }
+    }
+  }
+}
 
-  spot = side.segment.point_at((F64(step) + 0.5) / F64(steps_along(side)))
+// It crosses the side squarely. All three of its points are fixed to the floe, so they turn with
+// it.
+spec fn way_out(floe: Floe, index: Size, side: Side, spot: Vector) -> Landing {
   Landing {
     water: floe.point_of(spot + side.outward * swimming_room),
     edge: floe.point_of(spot),

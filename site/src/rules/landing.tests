@@ -10,8 +10,8 @@ test "a swimmer makes for the nearer of two floes" {
   lagoon = Lagoon { floes: [square(200, 300), square(600, 300)] }
   expect landing_from(399, 300, lagoon).perch.floe == 0
   landing = landing_from(401, 330, lagoon)
-  expect distance(landing.edge, xy(500, 330)) <= 3.0
-  expect landing.perch.floe == 1 and distance(landing.perch.spot, xy(-78, 30)) <= 3.0
+  expect distance(landing.edge, xy(500, 330)) < 0.3
+  expect landing.perch.floe == 1 and distance(landing.perch.spot, xy(-78, 30)) < 0.3
 }
 
 test "it does so even if that's only just nearer" {
@@ -32,20 +32,20 @@ test "every side of every floe is a way out" {
   outward = each(xy(1, 0), xy(0, 1), xy(-1, 0), xy(0, -1))
   swimmer = floes[index].center + outward * 130.0
   perch = landing_from(swimmer.x, swimmer.y, Lagoon { floes }).perch
-  expect perch.floe == index and distance(perch.spot, outward * 78.0) <= 3.0
+  expect perch.floe == index and distance(perch.spot, outward * 78.0) < 0.3
 }
 
 test "the way out turns with its floe" {
   landing = landing_from(330, 450, Lagoon { floes: [quarter_turned(square(300, 300))] })
-  expect distance(landing.edge, xy(330, 400)) <= 3.0
+  expect distance(landing.edge, xy(330, 400)) < 0.3
   expect distance(landing.water, landing.edge + xy(0, 10)) < 0.1
-  expect distance(landing.perch.spot, xy(78, -30)) <= 3.0
+  expect distance(landing.perch.spot, xy(78, -30)) < 0.3
 }
 
 test "so does the side that a ridge bars" {
   lagoon = Lagoon { floes: [quarter_turned(square(300, 300, [east_ridge]))] }
-  expect distance(landing_from(450, 300, lagoon).edge, xy(400, 300)) <= 3.1
-  expect distance(landing_from(330, 450, lagoon).edge, xy(400, 362)) <= 3.0
+  expect distance(landing_from(450, 300, lagoon).edge, xy(400, 300)) < 0.3
+  expect distance(landing_from(330, 450, lagoon).edge, xy(400, 365)) < 0.3
 }
 
 test "wherever it falls in, it reaches a bare floe's nearest point" (x: u8, y: u8) {
@@ -58,7 +58,7 @@ test "wherever it falls in, it reaches a bare floe's nearest point" (x: u8, y: u
   }
 
   landing = landing_from(swimmer.x, swimmer.y, Lagoon { floes: [square(300, 300)] })
-  expect gap - 1e-9 <= distance(landing.edge, swimmer) <= gap + 3.0
+  expect distance(landing.edge, swimmer).is_near(gap, 1e-9)
 }
 
 test "an edge with a ridge isn't free" {
@@ -72,34 +72,39 @@ test "nor is one where it would have to stand on a ridge" {
   landing = landing_from(350, 301, Lagoon { floes: [square(200, 300, [inland])] })
 
   // At 18 to the east of the ridge, a spot has to be 17.3 past its end to be 25 from it.
-  expect landing.perch.spot.x == 78.0 and 37.3 <= landing.perch.spot.y <= 43.3
+  expect landing.perch.spot.x == 78.0 and 37.3 <= landing.perch.spot.y <= 37.4
 }
 
 test "nor is one where it would have to climb over a ridge" {
   // This ends on the rim, 24 from the middle of it, and leaves room to stand beyond.
   on_rim = Segment { from: xy(100, -90), to: xy(100, -24) }
   landing = landing_from(350, 280, Lagoon { floes: [square(200, 300, [west_ridge, on_rim])] })
-  expect landing.edge.x == 300.0 and 301.0 <= landing.edge.y <= 307.0
+  expect landing.edge.x == 300.0 and 301.0 <= landing.edge.y <= 301.01
 }
 
 test "nor is one where another penguin stands" {
   other = Perch { floe: 0, spot: xy(78, 0) }
   landing = landing_from(350, 301, Lagoon { floes: [square(200, 300)] }, [other])
-  expect 34.0 <= landing.perch.spot.y <= 40.0
+  expect 34.0 <= landing.perch.spot.y <= 34.01
 }
 
 test "it keeps clear of the whole family, whatever order they're in" {
   family = [xy(-60, 0), xy(78, 0), xy(78, 40)].map(spot => Perch { floe: 0, spot })
   others = each(family, family.reversed())
   landing = landing_from(350, 301, Lagoon { floes: [square(200, 300)] }, others)
-  expect -40.0 <= landing.perch.spot.y <= -34.0
+  expect -34.01 <= landing.perch.spot.y <= -34.0
 }
 
 test "nor is one that's jammed against a floe or a rock" {
   jammed = Lagoon { floes: [square(200, 300), square(402, 300)] }
   expect landing_from(300, 310, jammed).edge.y == 400.0
   rocky = Lagoon { floes: [square(200, 300)], rocks: [Rock { center: xy(330, 300), radius: 30 }] }
-  expect 334.0 <= landing_from(300, 301, rocky).edge.y <= 341.0
+  expect 334.6 <= landing_from(300, 301, rocky).edge.y <= 334.7
+}
+
+test "an edge that's partly jammed is free from where the other floe ends" {
+  lagoon = Lagoon { floes: [square(200, 300), square(402, 260)] }
+  expect distance(landing_from(300, 340, lagoon).edge, xy(300, 360)) < 0.01
 }
 
 test "nor is one that's pressed into the slush" {
@@ -116,7 +121,7 @@ test "nor is one that the next floe's ridge leans over" {
 test "nor is one where it would have to climb through a penguin on the rim" {
   on_rim = Perch { floe: 0, spot: xy(100, 4) }
   landing = landing_from(350, 320, Lagoon { floes: [square(200, 300)] }, [on_rim])
-  expect 338.0 <= landing.edge.y <= 344.0
+  expect 338.0 <= landing.edge.y <= 338.01
 }
 
 test "a floe that's ridged all round has no way up" {
