@@ -1,6 +1,6 @@
 import test_tabs { wait }
 import ./helpers {
-  drag, is_mabel_at, is_snow_at, lagoon, message, open_game, point_at, settle, turns,
+  drag, is_mabel_at, is_snow_at, lagoon, message, open_game, pick_level, point_at, settle, turns,
 }
 
 with test_tabs
@@ -37,6 +37,25 @@ test "dragging back onto the penguin calls the launch off" {
   point_at(tab, 460, 380)
   tab.pointer_up()
   expect turns(tab) == 0 and tab.is_disabled("Launch")
+}
+
+test "so does dragging back onto the top of Bruno's head" {
+  tab = open_game()
+  pick_level(tab, 3)
+  drag(tab, 430, 255, 800, 300)
+  point_at(tab, 430, 219)
+  tab.pointer_up()
+  expect turns(tab) == 0
+}
+
+test "on a phone, so does a finger that comes back near enough to pick the penguin up" {
+  tab = open_game(is_touch: true)
+  tab.resize(340, 900)
+  tab.finger_down(lagoon, 155, 362)
+  tab.finger_move(lagoon, 200, 590)
+  tab.finger_move(lagoon, 155, 344)
+  tab.finger_up()
+  expect turns(tab) == 0
 }
 
 test "a wobbly tap at the edge of a penguin only chooses it" {
