@@ -1,7 +1,8 @@
-import test_tabs { wait }
+import test_tabs { css, wait }
 import ./helpers {
   drag, is_mabel_at, is_snow_at, lagoon, message, open_game, pick_level, point_at, settle, turns,
 }
+import ./rules/geometry { direction }
 
 with test_tabs
 
@@ -56,6 +57,28 @@ test "on a phone, so does a finger that comes back near enough to pick the pengu
   tab.finger_move(lagoon, 155, 344)
   tab.finger_up()
   expect turns(tab) == 0
+}
+
+test "a drag aims only once it's too far off to pick the penguin up, and then starts gently" {
+  set_time_limit(120s)
+  (width, height) = each((1200, 900), (340, 900), (740, 360))
+  tab = open_game()
+  tab.resize(width, height)
+  grabbable = css("#lagoon.grabbable")
+  mabel = Camera(width, height).pixel_of(xy(440, 370))
+  tab.point_at(lagoon, mabel.x, mabel.y)
+  tab.pointer_down()
+  for degrees in 0..360 by 90 {
+    var pixel = mabel
+    tab.point_at(lagoon, pixel.x, pixel.y)
+    expect tab.is_visible(grabbable)
+    while tab.is_disabled("Launch") {
+      pixel += direction(F64(degrees)) * 7.0
+      tab.point_at(lagoon, pixel.x, pixel.y)
+    }
+
+    expect not tab.is_visible(grabbable) and message(tab).starts_with("Strength 1:")
+  }
 }
 
 test "a wobbly tap at the edge of a penguin only chooses it" {
