@@ -5,8 +5,8 @@ import ./play
 import ./rules/aim { full_strength, heading_of }
 import ./rules/geometry { Vector, distance, xy }
 
-// These are in the lagoon's units. Letting go inside the dead zone calls a launch off.
-const dead_zone = 50.0
+// These are in the lagoon's units.
+const reach = 50.0
 const distance_per_strength = 22.0
 const chest_height = 16.0
 
@@ -25,7 +25,7 @@ pub fn press(event: PointerEvent, camera: Camera) {
   point = point_of(event, camera)
   penguin = penguin_near(point, camera)
   @drag = Drag { pointer_id: event.id, start: point, is_from_penguin: penguin is not none }
-  if penguin is some(index) { play.choose(index) } else { aim_at(point) }
+  if penguin is some(index) { play.choose(index) } else { aim_at(point, camera) }
 }
 
 pub fn move(event: PointerEvent, camera: Camera) {
@@ -34,7 +34,7 @@ pub fn move(event: PointerEvent, camera: Camera) {
   held = @drag else return
   if held.pointer_id != event.id { return }
   is_tap = distance(point, held.start) * camera.scale < largest_wobble
-  if held.is_from_penguin and is_tap { play.drop_aim() } else { aim_at(point) }
+  if held.is_from_penguin and is_tap { play.drop_aim() } else { aim_at(point, camera) }
 }
 
 pub fn release(event: PointerEvent) {
@@ -63,19 +63,24 @@ fn point_of(event: PointerEvent, camera: Camera) -> Vector {
   camera.point_at(xy(event.x / event.width, event.y / event.height) * camera.size)
 }
 
+// How far a point is beyond a penguin's reach. Within that, a press picks the penguin up, and
+// letting go calls its launch off.
+fn pull_on(penguin: Int, point: Vector, camera: Camera) -> F64 {
+  chest = play.game.point_of(penguin) - camera.down() * chest_height
+  distance(chest, point) - max(reach, least_reach / camera.scale)
+}
+
 fn penguin_near(point: Vector, camera: Camera) -> Int? {
-  feet = point + camera.down() * chest_height
-  reach = max(dead_zone, least_reach / camera.scale)
   List
-    .filled_by(play.game.penguins.size, i => (i, distance(play.game.point_of(i), feet)))
-    .filter(((_, gap)) => gap <= reach)
-    .min_by(((_, gap)) => gap)
+    .filled_by(play.game.penguins.size, i => (i, pull_on(i, point, camera)))
+    .filter(((_, pull)) => pull <= 0.0)
+    .min_by(((_, pull)) => pull)
     .map(((index, _)) => index)
 }
 
-fn aim_at(point: Vector) {
-  pull = point - play.game.point_of(play.chosen)
-  if pull.length() < dead_zone { return play.drop_aim() }
-  steps = (pull.length() - dead_zone) / distance_per_strength
-  play.take_aim(heading_of(pull), (1.0 + steps).to_int_clamped(1, full_strength))
+fn aim_at(point: Vector, camera: Camera) {
+  pull = pull_on(play.chosen, point, camera)
+  if pull <= 0.0 { return play.drop_aim() }
+  strength = (1.0 + pull / distance_per_strength).to_int_clamped(1, full_strength)
+  play.take_aim(heading_of(point - play.game.point_of(play.chosen)), strength)
 }

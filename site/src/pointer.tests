@@ -92,7 +92,7 @@ test "a press on the water only aims, and Launch does the rest, once" {
   tab = open_game()
   drag(tab, 440, 200, 440, 200)
   tab.pointer_up()
-  expect turns(tab) == 0 and message(tab).starts_with("Strength 6: Mabel will fall in")
+  expect turns(tab) == 0 and message(tab).starts_with("Strength 5: Mabel will fall in")
   tab.click("Launch")
   expect turns(tab) == 1 and tab.is_disabled("Launch")
 }
