@@ -1,4 +1,4 @@
-import test_tabs
+import test_tabs { wait }
 import ./helpers { drag, message, open_game, settle, text, turns }
 
 with test_tabs
@@ -62,4 +62,14 @@ test "an aim that's begun around the winning slide doesn't keep Space from going
   settle()
   for key in ["left", "space"] { tab.press(key) }
   expect text(tab, "#level") == "2. Safe Flippers"
+}
+
+test "a Space that's held through the winning slide doesn't skip the result" {
+  tab = open_game()
+  tab.click("Hint")
+  tab.key_down("space")
+  wait(1s)
+  tab.key_repeat("space")
+  tab.key_up("space")
+  expect tab.is_visible("All together!")
 }
