@@ -6,8 +6,8 @@ const north_shore = 110.0
 
 pub const lagoon = css("#lagoon")
 
-pub fn open_game(is_touch: Bool = false) -> BrowserTab {
-  tab = open_blank_tab()
+pub fn open_game(is_touch: Bool = false, browser: Str = "tab") -> BrowserTab {
+  tab = open_blank_tab(browser: browser)
   tab.resize(1200, 900)
   tab.set_frame_rate(5)
   if is_touch { tab.add_touch_screen() }

@@ -73,3 +73,26 @@ test "a Space that's held through the winning slide doesn't skip the result" {
   tab.key_up("space")
   expect tab.is_visible("All together!")
 }
+
+test "a key that's held on any button does just what one press does" {
+  set_time_limit(120s)
+  key = each("enter", "space")
+  button = each("Launch", "Hint", "Sound")
+  expect screen_after(key, button, is_held: true) == screen_after(key, button, is_held: false)
+}
+
+fn screen_after(key: Str, button: Str, is_held: Bool) -> Text {
+  tab = open_game(browser: if is_held { "holder" } else { "presser" })
+  if button == "Launch" { tab.click("Hint") }
+  tab.focus(button)
+  tab.key_down(key)
+  for _ in 0..3 {
+    wait(600ms)
+    if is_held { tab.key_repeat(key) }
+  }
+
+  tab.key_up(key)
+  screen = tab.screen()
+  tab.close()
+  screen
+}
