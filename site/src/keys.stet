@@ -33,6 +33,9 @@ pub const commands: List<Command<Order>> = [
 var listener = Listener()
 
 pub fn press(event: KeyEvent) {
+  // Otherwise a Space that's held would go on to press whichever button gets the focus next.
+  if event.key == " " and event.repeat { event.prevent_default() }
+
   // With nothing to launch, Space is left to press whichever button has the focus.
   available = commands.filter(command => command.id != :launch or play.aim is not none)
   order = @listener.press(event, available) else return
@@ -49,7 +52,7 @@ pub fn press(event: KeyEvent) {
     :restart => play.restart()
   }
 
-  // Otherwise a Space that's held too long would go on to press a button, such as Restart.
+  // Otherwise a second Space would press the button that was clicked last, such as Restart.
   if not play.is_won { Window.focus("lagoon") }
 }
 
