@@ -118,6 +118,14 @@ test "a second finger is ignored, and a touch that's canceled launches nobody" {
   expect turns(tab) == 0 and tab.is_disabled("Launch")
 }
 
+test "a finger that rests on one penguin doesn't launch the one that a hint picks" {
+  tab = open_game(is_touch: true)
+  tab.finger_down(lagoon, 770, 495)
+  tab.click("Hint")
+  tab.finger_up()
+  expect turns(tab) == 0 and message(tab) == "Strength 9: Mabel will bring the family together."
+}
+
 test "Undo and Restart each put back the ice and the turns, even during a swim" {
   tab = open_game()
   drag(tab, 440, 355, 440, 100)
