@@ -126,6 +126,19 @@ test "a finger that rests on one penguin doesn't launch the one that a hint pick
   expect turns(tab) == 0 and message(tab) == "Strength 9: Mabel will bring the family together."
 }
 
+test "any button that's pressed during a drag stops it from launching" {
+  set_time_limit(120s)
+  tab = open_game(is_touch: true)
+  tab.finger_down(lagoon, 770, 495)
+  for button in each("Mabel", "Restart", "Hint", "Sound", "Levels Close", "Help Close").words() {
+    tab.click(button)
+  }
+
+  tab.finger_move(lagoon, 900, 495)
+  tab.finger_up()
+  expect turns(tab) == 0
+}
+
 test "Undo and Restart each put back the ice and the turns, even during a swim" {
   tab = open_game()
   drag(tab, 440, 355, 440, 100)
