@@ -5,6 +5,7 @@ import ./help { Help }
 import ./keys
 import ./level_picker { LevelPicker }
 import ./play
+import ./pointer
 import ./result { Result }
 import ./stage { Stage }
 
@@ -13,7 +14,8 @@ type Overlay = levels | help
 view Page() {
   var overlay: Overlay? = none
 
-  <main class="dark" on.keydown={keys.press(event)}>
+  // Like a key, a press of any button takes over from a drag.
+  <main class="dark" on.keydown={keys.press(event)} on.click={pointer.end_drag()}>
     <Stage/>
     <TopBar on.browse={@overlay = :levels} on.help={@overlay = :help}/>
     if play.is_won { <Result on.browse={@overlay = :levels}/> } else { <LaunchBar/> }
