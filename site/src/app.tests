@@ -1,5 +1,7 @@
 import test_tabs { css }
 import ./helpers { lagoon, open_game, pick_level, settle, text }
+import ./picture/camera { Camera }
+import ./rules/geometry { xy }
 
 with test_tabs
 
@@ -24,6 +26,14 @@ test "with the whole family, the bars fit a small screen and leave most of it to
 
   bars = tab.bounding_box(css(".top-bar")).height + tab.bounding_box(css(".bottom-bar")).height
   expect bars <= F64(height) * 0.3
+}
+
+test "in a small sideways window, the tip doesn't hide Bruno" {
+  (width, height) = each((568, 320), (600, 560))
+  tab = open_game(is_touch: true)
+  pick_level(tab, 8)
+  tab.resize(width, height)
+  expect Camera(width, height).pixel_of(xy(760, 560)).y < tab.bounding_box(css(".bottom-bar")).y
 }
 
 test "random clicks and reloads break nothing" {
