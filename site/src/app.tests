@@ -36,6 +36,23 @@ test "in a small sideways window, the tip doesn't hide Bruno" {
   expect Camera(width, height).pixel_of(xy(760, 560)).y < tab.bounding_box(css(".bottom-bar")).y
 }
 
+test "with the whole family and a long tip, no bar covers any of the lagoon, or spills" {
+  set_time_limit(120s)
+  tab = open_game(is_touch: each(true, false))
+  pick_level(tab, each(3, 12))
+  for width in [320, 360, 390, 568, 640, 721, 901, 1101] {
+    for height in [320, 360, 501, 568, 664, 1024] {
+      if max(width, height) < 568 { continue }
+      tab.resize(width, height)
+      margin = Camera(width, height).pixel_of(xy(0, 0)).y
+      top = tab.bounding_box(css(".top-bar"))
+      expect top.y + top.height <= margin
+      expect F64(height) - tab.bounding_box(css(".bottom-bar")).y <= margin
+      expect not tab.overflows_horizontally(css(".glass"))
+    }
+  }
+}
+
 test "random clicks and reloads break nothing" {
   set_time_limit(120s)
   open_game().run_random_steps(40)
