@@ -49,6 +49,7 @@ canvas { position: fixed; inset: 0; width: 100%; height: 100%; }
   white-space: nowrap;
 }
 #level, .tally dd { margin: 0; color: white; font-size: 1.2rem; font-weight: 700; line-height: 1.25; white-space: nowrap; }
+#level { overflow: hidden; text-overflow: ellipsis; }
 
 .tally { display: flex; gap: 18px; align-items: center; margin: 0; padding: 6px 18px; text-align: center; }
 .tally div { display: grid; justify-items: center; }
@@ -88,19 +89,16 @@ canvas { position: fixed; inset: 0; width: 100%; height: 100%; }
 @media (max-width: 720px) and (orientation: portrait) {
   :root { --below-top-bar: 122px; }
   .top-bar { inset: 6px 8px auto; flex-wrap: wrap; gap: 5px; }
-  .top-bar hgroup { flex: 1; min-width: 0; padding-inline: 12px; }
+  .top-bar hgroup { flex: 1; min-width: 0; }
   .top-bar h1 { letter-spacing: 0.03em; }
   #level { font-size: 1rem; }
-  .tally { gap: 12px; padding-inline: 12px; }
   .tools { flex: 1 0 100%; justify-content: space-around; padding: 0 6px; }
-  .bottom-bar { inset: auto 8px 6px; flex-wrap: wrap; justify-content: space-between; column-gap: 4px; padding-inline: 8px; }
+  .bottom-bar { inset: auto 8px 6px; flex-wrap: wrap; justify-content: space-between; }
   #message { flex: 1 0 100%; order: -1; }
-  .family button { flex-direction: column; gap: 2px; min-width: 0; padding: 4px 5px; font-size: 0.7rem; }
-  .go { padding-inline: 14px; }
 }
 
-/* On a phone that's held sideways, the bars are as thin as they can be. */
-@media (max-height: 500px) and (orientation: landscape) {
+/* In a small window that's wider than it's tall, the bars are as thin as they can be. */
+@media (max-height: 500px) and (orientation: landscape), (max-width: 900px) and (orientation: landscape) {
   :root { --below-top-bar: 54px; }
   .top-bar { top: 4px; }
   .top-bar h1 { display: none; }
@@ -109,4 +107,18 @@ canvas { position: fixed; inset: 0; width: 100%; height: 100%; }
   .bottom-bar { bottom: 4px; min-height: 0; padding-block: 2px; }
   .family button { padding-inline: 5px; }
   .family button, #message { font-size: 0.75rem; }
+}
+
+/* Either way up, a narrow window keeps its width for the title and the message. */
+@media (max-width: 800px) {
+  .top-bar hgroup { padding-inline: 10px; }
+  .tally { gap: 10px; padding-inline: 10px; }
+  .bottom-bar { column-gap: 4px; padding-inline: 8px; }
+  .family button { flex-direction: column; gap: 2px; min-width: 0; padding: 4px 5px; font-size: 0.7rem; }
+  .go { padding-inline: 14px; }
+}
+
+@media (max-width: 350px) {
+  #level { font-size: 0.9rem; }
+  #message { font-size: 0.75rem; }
 }

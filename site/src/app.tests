@@ -40,7 +40,7 @@ test "with the whole family and a long tip, no bar covers any of the lagoon, or 
   set_time_limit(120s)
   tab = open_game(is_touch: each(true, false))
   pick_level(tab, each(3, 12))
-  for width in [320, 360, 390, 568, 640, 721, 901, 1101] {
+  for width in [320, 360, 390, 568, 640, 721, 801, 901, 1101] {
     for height in [320, 360, 501, 568, 664, 1024] {
       if max(width, height) < 568 { continue }
       tab.resize(width, height)

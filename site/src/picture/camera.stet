@@ -3,10 +3,12 @@ import math { pi }
 import ../rules/geometry { Vector, xy }
 import ../rules/lagoon
 
-// The room that's left for the bars above and below the lagoon, in pixels.
+// The room that's left for the bars above and below the lagoon, in pixels. These follow style.css.
+const thin_bars = 120.0
 const wide_bars = 150.0
-const tall_bars = 250.0
-const largest_share_for_bars = 0.3
+const tall_bars = 230.0
+const tallest_with_thin_bars = 500
+const largest_share_for_bars = 0.5
 
 // In a window that's taller than it's wide, the lagoon is turned so that east is at the bottom.
 pub data Camera { size: Vector, is_turned: Bool, scale: F64 }
@@ -14,7 +16,8 @@ pub data Camera { size: Vector, is_turned: Bool, scale: F64 }
 pub fn Camera.new(width: Int, height: Int) -> Camera {
   size = xy(F64(max(width, 1)), F64(max(height, 1)))
   is_turned = height > width
-  bars = min(if is_turned { tall_bars } else { wide_bars }, size.y * largest_share_for_bars)
+  needed = if is_turned { tall_bars } else if height <= tallest_with_thin_bars { thin_bars } else { wide_bars }
+  bars = min(needed, size.y * largest_share_for_bars)
   room = if is_turned { xy(size.y - bars, size.x) } else { xy(size.x, size.y - bars) }
   Camera { size, is_turned, scale: min(room.x / lagoon.width, room.y / lagoon.height) }
 }
