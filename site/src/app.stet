@@ -5,7 +5,6 @@ import ./help { Help }
 import ./keys
 import ./level_picker { LevelPicker }
 import ./play
-import ./pointer
 import ./result { Result }
 import ./stage { Stage }
 
@@ -14,8 +13,7 @@ type Overlay = levels | help
 view Page() {
   var overlay: Overlay? = none
 
-  // Like a key, a press of any button takes over from a drag.
-  <main class="dark" on.keydown={keys.press(event)} on.click={pointer.end_drag()}>
+  <main class="dark" on.keydown={keys.press(event)}>
     <Stage/>
     <TopBar on.browse={@overlay = :levels} on.help={@overlay = :help}/>
     if play.is_won { <Result on.browse={@overlay = :levels}/> } else { <LaunchBar/> }

@@ -51,6 +51,14 @@ pub fn cancel() {
   play.drop_aim()
 }
 
+// Like a key, any button on the page takes over from a drag.
+task end_drag_on_click {
+  loop {
+    await Window.wait_for(["click"])
+    end_drag()
+  }
+}
+
 // A button that's let go in another window is never reported.
 task cancel_on_blur {
   loop {
