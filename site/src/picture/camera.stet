@@ -16,7 +16,14 @@ pub data Camera { size: Vector, is_turned: Bool, scale: F64 }
 pub fn Camera.new(width: Int, height: Int) -> Camera {
   size = xy(F64(max(width, 1)), F64(max(height, 1)))
   is_turned = height > width
-  needed = if is_turned { tall_bars } else if height <= tallest_with_thin_bars { thin_bars } else { wide_bars }
+  needed = if is_turned {
+    tall_bars
+  } else if height <= tallest_with_thin_bars {
+    thin_bars
+  } else {
+    wide_bars
+  }
+
   bars = min(needed, size.y * largest_share_for_bars)
   room = if is_turned { xy(size.y - bars, size.x) } else { xy(size.x, size.y - bars) }
   Camera { size, is_turned, scale: min(room.x / lagoon.width, room.y / lagoon.height) }
