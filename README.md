@@ -24,7 +24,7 @@ The proofs are about calls that return. They don't rule out a panic, or a turn t
 | Rule | Proved | Only tested |
 |-|-|-|
 | Every launch gives the floe an equal and opposite push. | The penguin's floe loses exactly the momentum that the penguin is given, by a push where it stood, and no other floe changes. The slide starts there, and until it stops, its velocity is that momentum over the penguin's mass. | That this momentum matches the aim, which is tried for every penguin and every aim. How a floe that's been pushed moves and turns. |
-| A penguin slides until a ridge or another penguin stops it. | Each step of a slide goes straight on, unless it runs into one of the ridges or penguins, and none of them is overlooked. After a hit, the penguin stands where it stopped, or falls in if there's no ice there. The floe that's hit gains all of the slide's momentum, and no other gains any. Without a hit, a slide ends only over water, exactly when the skim runs out or reaches a rock or the slush. When two floes bump, one gains what the other loses. | Whether it runs into a given ridge or penguin, whose floe may be moving. That the game gives each step the whole lagoon and family, and moves the ice between steps. |
+| A penguin slides until a ridge or another penguin stops it. | Each step of a slide goes straight on, unless it runs into one of the ridges or penguins, and none of them is overlooked. After a hit, the penguin stands where it stopped, or falls in if there's no ice there. The floe that's hit gains all of the slide's momentum, and no other gains any. Without a hit, a slide ends only over water, exactly when the skim runs out or reaches a rock or the slush. When two floes bump, one gains what the other loses. | Whether it runs into a given ridge or penguin, whose floe may be moving. That the ice moves between steps. |
 | A penguin that falls in costs exactly one extra turn. | A whole turn costs one if the slide ends on the ice, and two if it ends in the water. Nothing else costs any. | The count that the page shows. |
 | It swims to the nearest free edge. | The swim begins where the penguin fell in. The places that are tried include the nearest point of every side of every floe, and each is judged free exactly as described below. It heads for a free one, no free one among them is nearer, and that's where it stands when the swim ends, with the ice unmoved. It goes back to its old spot instead only if none of them is free. Otherwise, it never climbs out on top of a penguin or a ridge. | That those places lie on the rim and include both ends of every free stretch, and that the spot it stands on is on the ice. Telling when the ice has stopped. |
 | The family is gathered only when all stand on the same floe. | It counts as gathered exactly when nobody is sliding or swimming and all have the same floe. Penguins that weren't launched keep their spots. The page asks to save a win only for a gathered family. | That the page does show the win, and saves it under the right level with the right turns. |

@@ -124,6 +124,9 @@ pub fn Game.launch(edit self, aim: Aim) -> Bool {
       )
   }
 
+  // Even from the very rim, it has its whole skim ahead of it.
+  claim if result { @motion is :sliding(slide) and slide.ticks_over_water == 0 }
+
   // No other ice is disturbed, and nobody is lost or moved.
   claim every i in 0..before.size { i == under or identical(@lagoon.floes[i], before[i]) }
   claim identical(@penguins, old @penguins)
@@ -152,6 +155,15 @@ pub fn Game.tick(edit self) -> Event? {
   // A slide keeps the momentum that its floe lost, until it stops.
   claim if @motion is :sliding(slide) {
     (old @motion) is :sliding(earlier) and slide.momentum == earlier.momentum
+  }
+
+  // Each step of a slide sees the whole lagoon and the rest of the family, and its outcome stands.
+  claim if (old @motion) is :sliding(earlier) {
+    (slide, stop) = earlier.advanced(old @lagoon, old @other_perches())
+    match stop {
+      some(end) => identical(result, some(Event.stopped(end)))
+      none => identical(@motion, :sliding(slide))
+    }
   }
 
   // Each stop is reported once, and the penguin is then where the report says.

@@ -81,6 +81,13 @@ pub fn Slide.advance(edit self, lagoon: Lagoon, others: [Perch]) -> Stop? {
   if @is_sinking(lagoon) { Stop { point: @point, hit: none, perch: none } } else { none }
 }
 
+// A claim can't call a method that edits, so it names a step by this.
+pub fn Slide.advanced(self, lagoon: Lagoon, others: [Perch]) -> (Slide, Stop?) {
+  var slide = self
+  stop = slide.advance(lagoon, others)
+  (slide, stop)
+}
+
 fn Slide.is_sinking(self, lagoon: Lagoon) -> Bool {
   if @ticks_over_water == 0 { return false }
   @ticks_over_water > skim_ticks
