@@ -105,12 +105,6 @@ fn landings(lagoon: Lagoon, others: [Perch], swimmer: Vector) -> List<Landing> {
   barriers = Barriers(lagoon, others)
   var found = List<Landing>()
   for index, floe in lagoon.floes {
-    invariant every i in 0..index {
-      has_straight_ways(found, floes[i], i, floes[i].outline.sides, swimmer)
-    }
-
-    invariant every landing in found { is_way_out(floes, landing) }
-
     for at, side in floe.outline.sides {
       invariant every i in 0..index {
         has_straight_ways(found, floes[i], i, floes[i].outline.sides, swimmer)
