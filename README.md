@@ -17,6 +17,15 @@ It's written in Stet, whose pages are experimental, and it has only been tried i
 - Par earns three stars, and up to two turns more earns two. Your best results are kept in the browser.
 - **Undo** and **Hint** are free. A hint aims the next launch of a route that makes par, and offers to start over if you've left that route.
 
+## Questions for the owner
+
+The brief doesn't settle these.
+
+- **Should a game in progress be harder to lose?** Restart, the R key, picking any level (even the open one) and a reload all throw it away without asking, and Undo can't bring it back. Restart could be a step of Undo, and the launches could be saved.
+- **Should a swimmer go around rocks?** "Nearest" is measured in a straight line, and the swim follows that line, under floes and through any rock in the way. On a level with rocks, that's about one random turn in 2,000. Going around could change which edge is nearest.
+- **Should a penguin on the rim fend off ice?** About one random turn in 10,000 leaves one overlapping something by more than 3 units, and the worst seen was 14. Preventing that needs collisions between standing penguins and other ice, which could change the pars.
+- **Should Space press a button that was reached by Tab?** While there's an aim, Space launches wherever the focus is, so that Hint and then Space plays a move. Enter presses the button.
+
 ## The rules, and how they're checked
 
 The proofs are about calls that return. They don't rule out a panic, or a turn that never ends. They also stop at the geometry, which the claims share with the code: measuring a distance, turning a spot with its floe, and telling whether a point is on a floe or inside the shore. That's only tested, and so are the numbers, such as a penguin's width and the length of a skim.
@@ -35,7 +44,7 @@ Tests check that each level can be won in its par. A par is the shortest route t
 
 A referee in site/src/levels/ watches about two thousand random launches tick by tick, and measures them with a geometry of its own. It checks each slide's path and stop, that a swimmer comes out at a free edge and passes up no nearer one, and that the turn ends within ten seconds, as it was forecast. After each turn, everyone has to be on the ice and clear of their floe's ridges and penguins, and no floe may be on a rock, the slush or another floe. It allows a penguin to overlap by 3 units, and a floe by half of one. A penguin is 34 wide.
 
-Page tests play by mouse, touch and keys, and read back the words, the figures and pixels of the canvas. They run the code for the sounds, but nobody has listened to those.
+Page tests play by mouse, touch and keys, and read back the words, the figures and pixels of the canvas. They check that the bars stay off the lagoon in windows down to 320 by 568, either way up. They run the code for the sounds, but nobody has listened to those.
 
 ### Where the brief was silent
 
