@@ -294,7 +294,31 @@ fn Game.head_for_edge(edit self, point: Vector) {
   perch = @penguins[@mover].perch
   start = perch.point(@lagoon.floes)
   way_back = Landing { water: start, edge: start, perch }
-  @motion = :swimming(point, nearest_free_landing(@lagoon, @other_perches(), point) else way_back)
+  others = @other_perches()
+  nearest = nearest_free_landing(@lagoon, others, point)
+  if nearest is some(goal) {
+    proof fits_means_room(@lagoon.floes, @penguins, @mover, others, goal.perch)
+  }
+
+  @motion = :swimming(point, nearest else way_back)
+}
+
+// A penguin that fits among the others' perches has room among the whole family.
+proof fn fits_means_room(
+  floes: [Floe],
+  family: [Penguin],
+  swimmer: Int,
+  others: [Perch],
+  perch: Perch,
+) {
+  require 0 <= perch.floe < floes.size
+  require every other in others { 0 <= other.floe < floes.size }
+  require penguin_fits(floes, others, perch.point(floes))
+  require every i, penguin in family {
+    i == swimmer or any other in others { identical(other, penguin.perch) }
+  }
+
+  claim has_room(floes, family, swimmer, perch)
 }
 
 fn after_stroke(point: Vector, landing: Landing) -> Motion {
