@@ -12,19 +12,16 @@ It's written in Stet, whose pages are experimental, and it has only been tried i
 ## How to play
 
 - **Drag from a penguin** the way it should go, and let go. A longer drag is harder, and skims a wider gap. Drag back onto the penguin to call it off.
-- Or tap where you want to aim, and press **Launch**. Or use the arrow keys and Space. **Help** lists all the keys.
+- Or tap where you want to aim, and press **Launch**. Or use the arrow keys and Space. While there's an aim, Space launches wherever the focus is, and Enter presses a button. **Help** lists all the keys.
 - While you aim, a line shows the slide, and dashed outlines show where the ice will end up. Bruno is heavy and shoves it far, and the chicks shove it least.
 - Par earns three stars, and up to two turns more earns two. Your best results are kept in the browser.
 - **Undo** and **Hint** are free. A hint aims the next launch of a route that makes par, and offers to start over if you've left that route.
 
 ## Questions for the owner
 
-The brief doesn't settle these.
+The brief doesn't settle this.
 
 - **Should a game in progress be harder to lose?** Restart, the R key, picking any level (even the open one) and a reload all throw it away without asking, and Undo can't bring it back. Restart could be a step of Undo, and the launches could be saved.
-- **Should a swimmer go around rocks?** "Nearest" is measured in a straight line, and the swim follows that line, under floes and through any rock in the way. On a level with rocks, that's about one random turn in 2,000. Going around could change which edge is nearest.
-- **Should a penguin on the rim fend off ice?** About one random turn in 10,000 leaves one overlapping something by more than 3 units, and the worst seen was 14. Preventing that needs collisions between standing penguins and other ice, which could change the pars.
-- **Should Space press a button that was reached by Tab?** While there's an aim, Space launches wherever the focus is, so that Hint and then Space plays a move. Enter presses the button.
 
 ## The rules, and how they're checked
 
@@ -50,8 +47,9 @@ Page tests play by mouse, touch and keys, and read back the words, the figures a
 
 - A penguin skims over water for about a quarter of a second before it falls in. A rock, the slush at the lagoon's edge, or a hit while it's over water drops it in at once.
 - An edge is free if it has open water beside it, and not ice, a rock or slush. There also has to be room for a penguin, both on the edge and a step inland, clear of every floe's ridges and penguins. A gap with only a thousandth of a unit to spare may be passed up.
+- "Nearest" is measured in a straight line. A swimmer dives under any floe or rock on that line, and is drawn faintly there.
 - A swimmer waits for the ice to stop before it picks an edge. If none at all is free, it goes back to where it stood.
-- A standing penguin doesn't fend off ice. If it's on the very rim, it leans out over the water, and may drift into overlapping a rock, or another floe's ridge or penguin. It keeps its spot, and can slide away.
+- A standing penguin doesn't fend off ice. If it's on the very rim, it leans out over the water, and may drift into overlapping a rock, or another floe's ridge or penguin. That's allowed, so long as it can slide away.
 - A slide looks one tick ahead. If a floe bounces off something in that tick, the penguin may stop a unit or two inside what it hits.
 - The ice moves only during a turn. Currents too run for a moment after each launch, and then wait.
 
