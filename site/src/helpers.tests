@@ -1,8 +1,12 @@
 // Steps that the page tests share.
 import test_tabs { BrowserTab, TestColor, css, open_blank_tab, wait }
+import ./rules/aim { Aim }
+import ./rules/forecast { forecast }
+import ./rules/game { Game }
+import ./rules/geometry { distance, xy }
 
 // In a window of this size a pixel is one unit of the lagoon, whose north shore is 110 pixels down.
-const north_shore = 110.0
+pub const north_shore = 110.0
 
 pub const lagoon = css("#lagoon")
 
@@ -32,6 +36,18 @@ pub fn slide(tab: BrowserTab, from_x: F64, from_y: F64, to_x: F64, to_y: F64) {
   drag(tab, from_x, from_y, to_x, to_y)
   tab.pointer_up()
   settle()
+}
+
+// Makes an exact launch by dragging, and doesn't wait for it. `game` is what the page shows, and
+// becomes what it should show once the turn is over.
+pub fn launch(tab: BrowserTab, edit game: Game, aim: Aim) {
+  from = game.point_of(aim.penguin)
+  chest = from - xy(0, 16)
+  var to = from
+  while distance(chest, to) < 39.0 + 22.0 * F64(aim.strength) { to += aim.direction() }
+  drag(tab, chest.x, chest.y, to.x, to.y)
+  tab.pointer_up()
+  game = (forecast(game, aim) else panic("the game is won")).after
 }
 
 pub fn pick_level(tab: BrowserTab, number: Int) {

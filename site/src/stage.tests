@@ -1,7 +1,10 @@
-import test_tabs { TestColor }
+import test_tabs { BrowserTab, TestColor, wait }
 import ./helpers {
-  color_at, drag, is_mabel_at, is_snow_at, open_game, pick_level, point_at, settle,
+  color_at, drag, is_mabel_at, is_snow_at, lagoon, launch, north_shore, open_game, pick_level,
+  point_at, settle, turns,
 }
+import ./levels/level { aim }
+import ./levels/levels { levels }
 
 with test_tabs
 
@@ -63,4 +66,35 @@ test "ridges and rocks are drawn where they stand" {
   pick_level(tab, 7)
   rock = color_at(tab, 480, 575)
   expect rock.a == 255 and rock.b < 150
+}
+
+test "Bruno is drawn faintly while he swims under a rock, and climbs out beyond it" {
+  set_time_limit(120s)
+  tab = open_game()
+  pick_level(tab, 6)
+  var game = levels[5].start()
+  launch(tab, edit game, aim(0, 166, 10))
+  settle()
+  bare_rock = greenness_at(tab, 535, 482)
+  launch(tab, edit game, aim(0, 187, 7))
+  wait(2s)
+
+  // His green scarf passes over open water, and then the rock.
+  tab.set_frame_rate(30)
+  var in_water = 0, under_rock = 0
+  for _ in 0..45 {
+    wait(33ms)
+    in_water = max(in_water, greenness_at(tab, 420, 493))
+    under_rock = max(under_rock, greenness_at(tab, 535, 482))
+  }
+
+  expect in_water > 80 and bare_rock + 10 < under_rock < 50
+  tab.set_frame_rate(5)
+  settle()
+  expect turns(tab) == 4 and tab.name_of(lagoon).contains("Bruno and Dot on floe 3")
+}
+
+fn greenness_at(tab: BrowserTab, x: F64, y: F64) -> Int {
+  color = tab.color_at(lagoon, x, y + north_shore)
+  (color.g - color.r) * color.a / 255
 }

@@ -24,18 +24,18 @@ fn draw_penguin(pen: Pen, camera: Camera, game: Game, index: Int, seconds: F64) 
   member = game.penguins[index].member
   point = game.point_of(index)
   upright = -camera.angle()
-  is_under_ice = game.lagoon.floe_at(point) is not none
+  is_diving = game.lagoon.floe_at(point) is not none or game.lagoon.has_rock_near(point, 0)
   match game.motion_of(index) {
     :standing if game.is_gathered() =>
       placed(pen, point, upright, () => draw_cheering(pen, member, seconds))
     :standing => placed(pen, point, upright, () => draw_waiting(pen, member, seconds))
     :sliding(slide) => draw_sliding(pen, camera, member, slide, seconds)
     :treading(_) => placed(pen, point, upright, () => {
-      if is_under_ice { pen.global_alpha = 0.2 }
+      if is_diving { pen.global_alpha = 0.2 }
       draw_treading(pen, member, seconds)
     })
     :swimming(_, landing) => placed(pen, point, angle_of(landing.water - point), () => {
-      pen.global_alpha = if is_under_ice { 0.15 } else { 0.6 }
+      pen.global_alpha = if is_diving { 0.15 } else { 0.6 }
       draw_prone(pen, member, (seconds * 18.0).sin())
     })
     :climbing(ticks, _) => placed(pen, point, upright, () => {
