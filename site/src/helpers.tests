@@ -50,6 +50,12 @@ pub fn launch(tab: BrowserTab, edit game: Game, aim: Aim) {
   game = (forecast(game, aim) else panic("the game is won")).after
 }
 
+pub fn follow_hint(tab: BrowserTab) {
+  tab.click("Hint")
+  tab.click("Launch")
+  settle()
+}
+
 pub fn pick_level(tab: BrowserTab, number: Int) {
   tab.click("Levels")
   tab.click(css("#level-{number}"))
