@@ -16,12 +16,14 @@ It's written in Stet, whose pages are experimental, and it has only been tried i
 - While you aim, a line shows the slide, and dashed outlines show where the ice will end up. Bruno is heavy and shoves it far, and the chicks shove it least.
 - Par earns three stars, and up to two turns more earns two. Your best results are kept in the browser.
 - **Undo** and **Hint** are free. A hint aims the next launch of a route that makes par, and offers to start over if you've left that route.
+- **Starting over**, by Restart, R, Play again or a hint, is one step that Undo takes back. At turn 0 it adds no step. A turn that was still playing out counts whole when the game comes back, with any swim or win.
+- In **Levels**, picking the open level just closes the list, unless it's won, when that starts it over. Picking another starts that one afresh.
 
 ## Questions for the owner
 
 The brief doesn't settle this.
 
-- **Should a game in progress be harder to lose?** Restart, the R key, picking any level (even the open one) and a reload all throw it away without asking, and Undo can't bring it back. Restart could be a step of Undo, and the launches could be saved.
+- **Should a game in progress be harder to lose?** A reload throws it away. The launches could be saved.
 
 ## The rules, and how they're checked
 

@@ -1,23 +1,24 @@
 // The game that's being played, and what the player can do to it.
 import extra/undo
 import widgets/dialog
+import ./attempt { Attempt }
 import ./feedback
 import ./levels/levels { levels }
 import ./progress
 import ./rules/aim { Aim, Heading, Strength }
 import ./rules/floe { tick_seconds }
 import ./rules/forecast { forecast }
-import ./rules/game { Game }
 
-pub var level_index = progress.first_level_left() else 0
-pub live level = levels[@level_index]
-
-pub var game = @level.start()
-var history = undo.History<Game>.new()
+var attempt = Attempt(progress.first_level_left() else 0)
+var history = undo.History<Attempt>.new()
 pub live can_undo = @history.can_undo()
 
-// The launches that led to this game.
-var launches: List<Aim> = []
+pub live level_index = @attempt.level_index
+pub live level = levels[@level_index]
+
+// What's on the screen. During a turn, it's still on its way to the attempt's ending.
+pub var game = @attempt.ending
+tested claim if @game.is_at_rest { @game == @attempt.ending }
 
 pub var chosen = 0
 pub var aim: Aim? = none
@@ -29,15 +30,35 @@ pub live is_won = @game.is_gathered()
 var spare_seconds = 0.0
 
 pub fn open_level(index: Int) {
-  @level_index = index
-  @game = levels[index].start()
-  @history.clear()
-  @launches.clear()
-  feedback.clear()
+  if index != @level_index {
+    @history.clear()
+    begin(index)
+  } else if @is_won {
+    restart()
+  }
+}
+
+pub fn restart() {
+  if not @attempt.launches.is_empty() { @history.record(@attempt) }
+  begin(@level_index)
+}
+
+fn begin(index: Int) {
+  @attempt = Attempt(index)
+  show_attempt()
   choose(0)
 }
 
-pub fn restart() { open_level(@level_index) }
+// Puts the attempt on the screen with its last turn played out, so a win in that turn counts.
+fn show_attempt() {
+  @game = @attempt.ending
+  feedback.clear()
+  count_win()
+}
+
+fn count_win() {
+  if @attempt.ending.is_gathered() { progress.record_win(@attempt) }
+}
 
 pub fn choose(penguin: Int) {
   @chosen = penguin
@@ -52,10 +73,9 @@ pub fn drop_aim() { @aim = none }
 
 pub fn launch() {
   aimed = @aim else return
-  before = copy @game
   if not @game.launch(aimed) { return }
-  @history.record(before)
-  @launches.push(aimed)
+  @history.record(@attempt)
+  if not @attempt.launch(aimed) { panic("a game at rest is its attempt's ending") }
   @aim = none
   feedback.after_launch(@game)
 }
@@ -63,9 +83,8 @@ pub fn launch() {
 // This also works in the middle of a slide.
 pub fn take_back() {
   mover = @game.mover
-  if not @history.undo(edit @game) { return }
-  _ = @launches.pop()
-  feedback.clear()
+  if not @history.undo(edit @attempt) { return }
+  show_attempt()
   choose(mover)
 }
 
@@ -74,7 +93,7 @@ pub action hint() {
   skip if running
 
   if @game.is_gathered() { return }
-  if not @level.route.starts_with(@launches) {
+  if not @level.route.starts_with(@attempt.launches) {
     detail = "Hints follow one route from the start, and your launches have taken another."
     if not await dialog.confirm("Start over for a hint?", detail: detail, accept: "Start over") {
       return
@@ -84,7 +103,7 @@ pub action hint() {
   }
 
   // While the route's last launch plays out, there's none left to aim.
-  next = @level.route.get(@launches.size) else return
+  next = @level.route.get(@attempt.launches.size) else return
   @chosen = next.penguin
   @aim = next
 }
@@ -99,7 +118,7 @@ pub fn advance(seconds: F64) {
     feedback.after_tick(@game, event)
     if event is not none and @game.is_gathered() {
       @aim = none
-      progress.record_win(@level, @game)
+      count_win()
     }
   }
 }

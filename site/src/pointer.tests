@@ -145,7 +145,9 @@ test "Undo and Restart each put back the ice and the turns, even during a swim" 
   tab.pointer_up()
   wait(1s)
   expect turns(tab) == 2 and not is_mabel_at(tab, 440, 370)
-  tab.click(each("Undo", "Restart"))
+  button = each("Undo", "Restart")
+  tab.click(button)
   wait(1s)
-  expect turns(tab) == 0 and is_mabel_at(tab, 440, 370) and tab.is_disabled("Undo")
+  expect turns(tab) == 0 and is_mabel_at(tab, 440, 370)
+  expect tab.is_disabled("Undo") == (button == "Undo")
 }

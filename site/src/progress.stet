@@ -1,8 +1,8 @@
 // What the player has achieved, which is kept in the browser.
 import storage
+import ./attempt { Attempt }
 import ./levels/level { Level }
 import ./levels/levels { levels }
-import ./rules/game { Game }
 import ./rules/score { Bests, stars_for }
 
 live bests = storage.slot("bests", Bests {})
@@ -17,8 +17,8 @@ pub fn stars_of(level: Level) -> Int {
 
 pub fn first_level_left() -> Int? { levels.find_where(level => best_of(level) is none) }
 
-pub fn record_win(level: Level, game: Game) {
-  proved require game.is_gathered()
+pub fn record_win(attempt: Attempt) {
+  proved require attempt.ending.is_gathered()
 
-  @bests.change(it => it.record(level.title, game.turns()))
+  @bests.change(it => it.record(levels[attempt.level_index].title, attempt.ending.turns()))
 }
