@@ -12,7 +12,7 @@ import ./words { describe_lagoon }
 with test_tabs
 
 // A launch waits for the last turn to end. Any other step cuts into it.
-type Step = good_launch | wet_launch | wait | restart | undo | pick_open | pick_other
+type Step = good_launch | wet_launch | wait | restart | undo | pick_open | pick_other | reload
 
 // While a turn plays out, `game` is how it will end.
 data Model {
@@ -38,6 +38,16 @@ fn Model.finish_turn(edit self) {
   if not @game.is_gathered() { return }
   title = levels[@level].title
   @bests[title] = min(@game.turns(), @bests.get(title) else @game.turns())
+}
+
+fn Model.reload(edit self) {
+  @finish_turn()
+  if @game.is_gathered() {
+    @open(levels.find_where(level => not @bests.has(level.title)) else 0)
+  } else {
+    // Undo reaches back only as far as the last starting over.
+    @earlier.remove_range(0, @earlier.size - @game.launches)
+  }
 }
 
 fn take_step(tab: BrowserTab, edit model: Model, step: Step) {
@@ -78,6 +88,10 @@ fn take_step(tab: BrowserTab, edit model: Model, step: Step) {
     :pick_other => {
       model.open(if model.level == 0 { 1 } else { 0 })
       pick_level(tab, model.level + 1)
+    }
+    :reload => {
+      tab.reload()
+      model.reload()
     }
   }
 }
