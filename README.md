@@ -16,14 +16,10 @@ It's written in Stet, whose pages are experimental, and it has only been tried i
 - While you aim, a line shows the slide, and dashed outlines show where the ice will end up. Bruno is heavy and shoves it far, and the chicks shove it least.
 - Par earns three stars, and up to two turns more earns two. Your best results are kept in the browser.
 - **Undo** and **Hint** are free. A hint aims the next launch of a route that makes par, and offers to start over if you've left that route.
-- **Starting over**, by Restart, R, Play again or a hint, is one step that Undo takes back. At turn 0 it adds no step. A turn that was still playing out counts whole when the game comes back, with any swim or win.
+- **Starting over**, by Restart, R, Play again or a hint, is one step that Undo takes back. At turn 0 it adds no step.
 - In **Levels**, picking the open level just closes the list, unless it's won, when that starts it over. Picking another starts that one afresh.
-
-## Questions for the owner
-
-The brief doesn't settle this.
-
-- **Should a game in progress be harder to lose?** A reload throws it away. The launches could be saved.
+- **A reload**, or a later visit in the same browser, brings back the open level with its ice, penguins and turns, but not the aim. Undo then reaches back as far as the last starting over. If the kept game is won, can't be read or doesn't fit its level, the first level not yet won opens instead, and the best results stay.
+- A turn that was still playing out counts whole when the game comes back, by Undo or by reload, with any swim or win.
 
 ## The rules, and how they're checked
 
@@ -36,6 +32,8 @@ The proofs are about calls that return. They don't rule out a panic, or a turn t
 | A penguin that falls in costs exactly one extra turn. | A whole turn costs one if the slide ends on the ice, and two if it ends in the water. Nothing else costs any. | The count that the page shows. |
 | It swims to the nearest free edge. | The swim begins where the penguin fell in. The places that are tried include the nearest point of every side of every floe, and each is judged free exactly as described below. It heads for a free one, no free one among them is nearer, and that's where it stands when the swim ends, with the ice unmoved. It goes back to its old spot instead only if none of them is free. Otherwise, it never climbs out on top of a penguin or a ridge. | That those places lie on the rim and include both ends of every free stretch, and that the spot it stands on is on the ice. Telling when the ice has stopped. |
 | The family is gathered only when all stand on the same floe. | It counts as gathered exactly when nobody is sliding or swimming and all have the same floe. Penguins that weren't launched keep their spots. The page asks to save a win only for a gathered family. | That the page does show the win, and saves it under the right level with the right turns. |
+
+A game that comes back, by Undo or by reload, is proved to be exactly the one that its launches lead to from its level's start, with every turn played out. The record that's kept of any game is proved to give back that same level, launches and game, and only launches that gather the family can be saved as a win. Which game Undo picks, when the page saves, the record's trip through the browser's storage, and that the screen ends up showing that game are only tested. For that, random sessions of launches, restarts, Undos, picks and reloads are compared with a plain model.
 
 It's also proved that time passing between turns changes nothing, that a number of turns earns the stars described above, and that recording a win never loses a best result, makes one worse or changes another level's.
 
@@ -54,12 +52,15 @@ Page tests play by mouse, touch and keys, and read back the words, the figures a
 - A standing penguin doesn't fend off ice. If it's on the very rim, it leans out over the water, and may drift into overlapping a rock, or another floe's ridge or penguin. That's allowed, so long as it can slide away.
 - A slide looks one tick ahead. If a floe bounces off something in that tick, the penguin may stop a unit or two inside what it hits.
 - The ice moves only during a turn. Currents too run for a moment after each launch, and then wait.
+- A browser keeps one game. Each tab plays its own, and the one that was changed last is kept.
+- A kept game fits its level only if its launches still take the same turns, and leave every penguin in the same place to within a unit.
+- If the browser can't save a game, play goes on without a notice. The game that was kept before is dropped, so that a reload never brings back an earlier one.
 
 ## The code
 
 - site/src/rules/ has the rules and their claims, with no vars or views. Begin with game.stet.
 - site/src/levels/ has the levels, and site/src/picture/ has the drawing.
-- The rest of site/src/ is the page: play.stet has its state, pointer.stet and keys.stet its input, and stage.stet its frame loop.
+- The rest of site/src/ is the page: play.stet has its state, attempt.stet what Undo goes back to, kept.stet what a reload brings back, pointer.stet and keys.stet its input, and stage.stet its frame loop. The kept game doesn't use `storage.slot`, since a slot follows other tabs.
 - design/ has the search that sets the pars. After changing a level or the physics, run `stet run design/routes.stet --release`. Best results are saved by a level's title, so a new title starts with none.
 
 The page uses Stet's look, icons, dialog, shortcuts and undo. It leaves out toasts, since its messages change with every move of the aim and belong in one fixed line. It leaves out tooltips, since the buttons show their labels wherever there's room, and a phone can't hover.

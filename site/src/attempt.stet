@@ -1,4 +1,5 @@
-// One try at a level, in whole turns. This is what Undo goes back to.
+// One try at a level, in whole turns. This is what Undo and a reload go back to.
+import extra/undo
 import ./levels/levels { levels }
 import ./rules/aim { Aim }
 import ./rules/forecast { forecast }
@@ -18,7 +19,17 @@ pub type Attempt {
 spec fn played(start: Game, launches: [Aim]) -> Game? {
   last = launches.last() else return start
   before = try played(start, launches[..launches.size - 1])
+  if not (0 <= last.penguin < before.penguins.size) { return none }
   forecast(before, last).map(outlook => outlook.after)
+}
+
+proof fn refusal_is_final(start: Game, launches: [Aim], count: Int) {
+  require 0 <= count <= launches.size and played(start, launches[..count]) is none
+  claim played(start, launches) is none
+
+  if count < launches.size {
+    refusal_is_final(start, launches[..launches.size - 1], count)
+  }
 }
 
 pub fn Attempt.new(level_index: Int) -> Attempt {
@@ -36,4 +47,29 @@ pub fn Attempt.launch(edit self, aim: Aim) -> Bool {
   @ending = outlook.after
   @launches.push(aim)
   true
+}
+
+// An attempt, and the steps back from it.
+pub data Replay { attempt: Attempt, history: undo.History<Attempt> }
+
+// This is none if the level would refuse one of the launches.
+pub fn replay(level_index: Int, launches: [Aim]) -> Replay? {
+  claim match result {
+    some(Replay { attempt, .. }) =>
+      attempt.level_index == level_index and attempt.launches == launches
+    none => played(levels[level_index].start(), launches) is none
+  }
+
+  var attempt = Attempt(level_index), history = undo.History<Attempt>.new()
+  for at, aim in launches {
+    invariant attempt.level_index == level_index and attempt.launches == launches[..at]
+
+    history.record(attempt)
+    if not attempt.launch(aim) {
+      proof refusal_is_final(levels[level_index].start(), launches, at + 1)
+      return none
+    }
+  }
+
+  Replay { attempt, history }
 }

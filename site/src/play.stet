@@ -3,13 +3,14 @@ import extra/undo
 import widgets/dialog
 import ./attempt { Attempt }
 import ./feedback
+import ./kept
 import ./levels/levels { levels }
 import ./progress
 import ./rules/aim { Aim, Heading, Strength }
 import ./rules/floe { tick_seconds }
 import ./rules/forecast { forecast }
 
-var attempt = Attempt(progress.first_level_left() else 0)
+var attempt = first_attempt()
 var history = undo.History<Attempt>.new()
 pub live can_undo = @history.can_undo()
 
@@ -28,6 +29,22 @@ pub live is_won = @game.is_gathered()
 
 // Time that has passed, but doesn't yet make up a whole tick.
 var spare_seconds = 0.0
+
+fn first_attempt() -> Attempt { Attempt(progress.first_level_left() else 0) }
+
+task resume {
+  replay = kept.load() else return
+  if replay.attempt.ending.is_gathered() {
+    // The page may have gone before the winning turn was over.
+    progress.record_win(replay.attempt)
+    @attempt = first_attempt()
+  } else {
+    @attempt = replay.attempt
+    @history = replay.history
+  }
+
+  @game = @attempt.ending
+}
 
 pub fn open_level(index: Int) {
   if index != @level_index {
@@ -54,6 +71,7 @@ fn show_attempt() {
   @game = @attempt.ending
   feedback.clear()
   count_win()
+  kept.save(@attempt)
 }
 
 fn count_win() {
@@ -76,6 +94,7 @@ pub fn launch() {
   if not @game.launch(aimed) { return }
   @history.record(@attempt)
   if not @attempt.launch(aimed) { panic("a game at rest is its attempt's ending") }
+  kept.save(@attempt)
   @aim = none
   feedback.after_launch(@game)
 }

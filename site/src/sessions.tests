@@ -105,7 +105,8 @@ fn expect_same(tab: BrowserTab, model: Model) {
   expect tab.is_visible("All together!") == model.game.is_gathered()
 
   // Once the family is gathered she hops, and her scarf could be anywhere.
-  mabel = model.game.point_of(0)
+  index = model.game.penguins.find_where(it => it.member == :mabel) else panic("no Mabel")
+  mabel = model.game.point_of(index)
   expect model.game.is_gathered() or is_mabel_at(tab, mabel.x, mabel.y)
 }
 

@@ -1,4 +1,5 @@
 // What the player chooses for a launch. It's in whole steps, so that a good one can be repeated.
+import json { Json }
 import ./family { Member }
 import ./geometry { Vector, direction }
 import ./momentum { Momentum }
@@ -10,6 +11,7 @@ pub type Heading = Int where 0 <= it < 360
 pub type Strength = Int where 1 <= it <= full_strength
 
 pub data Aim { penguin: Int, heading: Heading, strength: Strength }
+pub Aim is Json
 
 pub fn heading_of(vector: Vector) -> Heading {
   vector.x.atan2(-vector.y).to_degrees().round().to_int_clamped().floor_mod(360)

@@ -1,0 +1,53 @@
+// The game in progress. The browser keeps its launches, which are played again to get it back.
+import json { Json }
+import ./attempt { Attempt, Replay, replay }
+import ./levels/levels { levels }
+import ./rules/aim { Aim }
+
+const key = "game"
+
+// `turns` and `places` say how it came out. If a level or the physics has changed since, the same
+// launches could lead to a game that the player never had, or even to a win.
+data Kept { level: Text, launches: List<Aim>, turns: Int, places: List<(Int, Int)> }
+Kept is Json { is_saved = true }
+
+fn kept_of(attempt: Attempt) -> Kept {
+  game = attempt.ending
+  points = List.filled_by(game.penguins.size, i => game.point_of(i))
+  Kept {
+    level: levels[attempt.level_index].title,
+    launches: attempt.launches,
+    turns: game.turns(),
+    places: points.map(it => (it.x.to_int_clamped(), it.y.to_int_clamped())),
+  }
+}
+
+// This is none if the game doesn't fit its level.
+fn restored(kept: Kept) -> Replay? {
+  index = try levels.find_where(level => level.title == kept.level)
+  replayed = try replay(index, kept.launches)
+  if kept_of(replayed.attempt) == kept { replayed } else { none }
+}
+
+// Whatever was kept comes back, and is exactly the same game.
+pub proof fn comes_back(attempt: Attempt) {
+  claim if kept_of(attempt) returns kept {
+    if restored(kept) returns found {
+      found is some(back)
+        and back.attempt.level_index == attempt.level_index
+        and back.attempt.launches == attempt.launches
+        and identical(back.attempt.ending, attempt.ending)
+    }
+  }
+}
+
+pub fn save(attempt: Attempt) {
+  if Storage.set(:local, key, json.encode(kept_of(attempt))) { return }
+
+  // Otherwise a reload would bring back an earlier game, as if it were this one.
+  _ = Storage.set(:local, key, none)
+}
+
+pub fn load() -> Replay? {
+  restored(try json.try_decode<Kept>(try Storage.get(:local, key)))
+}
