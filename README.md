@@ -20,6 +20,7 @@ It's written in Stet, whose pages are experimental, and it has only been tried i
 - In **Levels**, picking the open level just closes the list, unless it's won, when that starts it over. Picking another starts that one afresh.
 - **A reload**, or a later visit in the same browser, brings back the open level with its ice, penguins and turns, but not the aim. Undo then reaches back as far as the last starting over. If the kept game is won, can't be read or doesn't fit its level, the first level not yet won opens instead, and the best results stay.
 - A turn that was still playing out counts whole when the game comes back, by Undo or by reload, with any swim or win.
+- **A win** dismisses a hint's offer to start over. If it comes behind any dialog, the card's main button has the focus once that closes.
 
 ## The rules, and how they're checked
 

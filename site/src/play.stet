@@ -107,7 +107,8 @@ pub fn take_back() {
   choose(mover)
 }
 
-// Aims the next launch of the level's route, and leaves the player to make it.
+// Aims the next launch of the level's route, and leaves the player to make it. A win stops this,
+// which dismisses its question.
 pub action hint() {
   skip if running
 
@@ -137,6 +138,7 @@ pub fn advance(seconds: F64) {
     feedback.after_tick(@game, event)
     if event is not none and @game.is_gathered() {
       @aim = none
+      hint.stop()
       count_win()
     }
   }

@@ -6,9 +6,17 @@ import ./stars { Stars }
 import ./rules/score { stars_for }
 import ./words { describe_result }
 
+const open_dialog = "dialog[open]"
+
 pub view Result(on.browse) {
   // The card moves up if it would cover the family.
   var is_family_low = family_height() > 0.55
+
+  // Nothing behind a dialog can take the focus, so the main button waits for that to close.
+  task take_focus {
+    while not Window.find(open_dialog, "").is_empty() { await Window.wait_for_match(open_dialog) }
+    Window.focus("onward")
+  }
 
   <section class="glass result" class.high={@is_family_low} aria-label="Result">
     <Stars count={stars_for(play.game.turns(), play.level.par)}/>
@@ -19,14 +27,14 @@ pub view Result(on.browse) {
       if play.level_index + 1 < levels.size {
         <button
           class="go"
-          autofocus
+          id="onward"
           aria-describedby="result"
           on.click={play.open_level(play.level_index + 1)}
         >
           "Next level"
         </button>
       } else {
-        <button class="go" autofocus aria-describedby="result" on.click={on.browse()}>
+        <button class="go" id="onward" aria-describedby="result" on.click={on.browse()}>
           "See your stars"
         </button>
       }
