@@ -1,7 +1,10 @@
 import codec
-import test_tabs { BoundingBox, BrowserTab, css, wait }
+import test_tabs { BoundingBox, BrowserTab, TestColor, css, wait }
 import ./attempt { replay }
-import ./helpers { drag, follow_hint, lagoon, open_game, pick_level, settle, text }
+import ./levels/level { aim }
+import ./helpers {
+  drag, follow_hint, lagoon, launch, north_shore, open_game, pick_level, settle, text,
+}
 import ./picture/camera { Camera }
 import ./picture/figure { scarf_color }
 import ./rules/family { Member }
@@ -155,12 +158,12 @@ fn win_by_hints(tab: BrowserTab, index: Int) -> Game {
 test "on a small phone, the whole family can be seen after each level's hints" {
   set_time_limit(120s)
   index = each(0..levels.size)
-  windows = [(844, 390), (568, 320), (320, 568)]
+  phones = [(844, 390), (568, 320), (320, 568)]
   tab = open_game(is_touch: true)
-  tab.resize(windows[index % 3].0, windows[index % 3].1)
+  tab.resize(phones[index % 3].0, phones[index % 3].1)
   game = win_by_hints(tab, index)
   for i in index..index + 3 {
-    expect_clear_view(tab, game, windows[i % 3].0, windows[i % 3].1)
+    expect_clear_view(tab, game, phones[i % 3].0, phones[i % 3].1)
   }
 }
 
@@ -170,4 +173,91 @@ test "and after the phone is turned" {
   game = win_by_hints(tab, 0)
   expect_clear_view(tab, game, 390, 664)
   expect_clear_view(tab, game, 664, 390)
+}
+
+// These are on both sides of each breakpoint, and some are just the shape of the lagoon.
+const windows: List<(Int, Int)> = [
+  (320, 568), (568, 320), (340, 900), (390, 741), (568, 568), (569, 568), (720, 721), (721, 1500),
+  (680, 500), (901, 501), (1050, 740), (1050, 741), (1200, 830), (1920, 1080),
+]
+
+test "the whole family can be seen in any window, even against the shore or spread over a large floe" {
+  set_time_limit(120s)
+  (index, launches) = each(
+    // Against the north shore, and then the west.
+    (5, [aim(0, 24, 5), aim(2, 313, 10), aim(2, 247, 2), aim(1, 311, 3), aim(1, 301, 9)][..]),
+    (
+      1,
+      [
+        aim(1, 291, 9), aim(1, 260, 3), aim(0, 36, 6), aim(0, 45, 6), aim(0, 98, 2), aim(2, 282, 5),
+        aim(2, 269, 9),
+      ][..],
+    ),
+    // Spread from north to south, and then from east to west.
+    (
+      2,
+      [
+        aim(0, 94, 1), aim(2, 230, 6), aim(2, 178, 5), aim(0, 53, 8), aim(3, 73, 10),
+        aim(3, 117, 5), aim(1, 85, 4),
+      ][..],
+    ),
+    (
+      2,
+      [
+        aim(1, 167, 10), aim(3, 60, 7), aim(0, 176, 2), aim(1, 215, 5), aim(3, 110, 5),
+        aim(0, 174, 6),
+      ][..],
+    ),
+  )
+  tab = open_game(is_touch: true)
+  pick_level(tab, index + 1)
+  var game = levels[index].start()
+  for next in launches {
+    launch(tab, edit game, next)
+    settle()
+  }
+
+  for (width, height) in windows { expect_clear_view(tab, game, width, height) }
+}
+
+test "in any window, the card and the top bar leave room for a family on the largest floe" {
+  set_time_limit(120s)
+  tab = open_game(is_touch: true)
+  _ = win_by_hints(tab, 11)
+  radius =
+    levels.flat_map(it => it.lagoon.floes).map(floe => floe.radius).max() else panic("no ice")
+  tallest_family = 2.0 * radius + figure_of(:bruno).up + figure_of(:bruno).down
+
+  // This covers the gaps around the card, and a longer sentence's extra line.
+  spare = 60.0
+  for (width, height) in windows {
+    tab.resize(width, height)
+    top_bar = tab.bounding_box(css(".top-bar"))
+    room = F64(height) - top_bar.y - top_bar.height - tab.bounding_box(css(".result")).height
+    expect room - spare >= tallest_family * Camera(width, height).scale
+  }
+}
+
+test "Bruno's cheering takes up just the space that these tests allow for" {
+  set_time_limit(120s)
+  tab = open_game()
+  bruno = win_by_hints(tab, 3).point_of(0)
+  Figure { side, up, .. } = figure_of(:bruno)
+  tab.set_frame_rate(7)
+  var is_near_side = false, is_near_top = false
+  for _ in 0..12 {
+    wait(140ms)
+    expect not is_coat_at(tab, bruno - xy(0, up + 1.0))
+    is_near_top = is_near_top or is_coat_at(tab, bruno - xy(0, up - 4.0))
+    for height in 20..45 by 4 {
+      expect not is_coat_at(tab, bruno - xy(side + 1.0, F64(height)))
+      is_near_side = is_near_side or is_coat_at(tab, bruno - xy(side - 4.0, F64(height)))
+    }
+  }
+
+  expect is_near_side and is_near_top
+}
+
+fn is_coat_at(tab: BrowserTab, point: Vector) -> Bool {
+  tab.color_at(lagoon, point.x, point.y + north_shore) == TestColor { r: 27, g: 39, b: 64, a: 255 }
 }
