@@ -21,6 +21,7 @@ It's written in Stet, whose pages are experimental, and it has only been tried i
 - **A reload**, or a later visit in the same browser, brings back the open level with its ice, penguins and turns, but not the aim. Undo then reaches back as far as the last starting over. If the kept game is won, can't be read or doesn't fit its level, the first level not yet won opens instead, and the best results stay.
 - A turn that was still playing out counts whole when the game comes back, by Undo or by reload, with any swim or win.
 - **A win** dismisses a hint's offer to start over. If it comes behind any dialog, the card's main button has the focus once that closes.
+- Once the ice has stopped after a win, neither the card nor the top bar covers a penguin, in any window down to 320 by 568, either way up. The card goes to the top or the bottom, and if that isn't enough, the lagoon moves just as far as it has to.
 
 ## The rules, and how they're checked
 
@@ -36,13 +37,15 @@ The proofs are about calls that return. They don't rule out a panic, or a turn t
 
 A game that comes back, by Undo or by reload, is proved to be exactly the one that its launches lead to from its level's start, with every turn played out. The record that's kept of any game is proved to give back that same level, launches and game, and only launches that gather the family can be saved as a win. Which game Undo picks, when the page saves, the record's trip through the browser's storage, and that the screen ends up showing that game are only tested. For that, random sessions of launches, restarts, Undos, picks and reloads are compared with a plain model.
 
+It's proved that the places chosen for the card and the family don't overlap, and lie between the top bar and the bottom of the window, whenever there's room for both. That there is room even on the largest floe, the measuring of the bar, the card and the penguins, and that the page draws them in those places are only tested.
+
 It's also proved that time passing between turns changes nothing, that a number of turns earns the stars described above, and that recording a win never loses a best result, makes one worse or changes another level's.
 
 Tests check that each level can be won in its par. A par is the shortest route that a search found, so it may be possible to beat one.
 
 A referee in site/src/levels/ watches about two thousand random launches tick by tick, and measures them with a geometry of its own. It checks each slide's path and stop, that a swimmer comes out at a free edge and passes up no nearer one, and that the turn ends within ten seconds, as it was forecast. After each turn, everyone has to be on the ice and clear of their floe's ridges and penguins, and no floe may be on a rock, the slush or another floe. It allows a penguin to overlap by 3 units, and a floe by half of one. A penguin is 34 wide.
 
-Page tests play by mouse, touch and keys, and read back the words, the figures and pixels of the canvas. They check that the bars stay off the lagoon in windows down to 320 by 568, either way up. They run the code for the sounds, but nobody has listened to those.
+Page tests play by mouse, touch and keys, and read back the words, the figures and pixels of the canvas. They check that the bars stay off the lagoon in windows down to 320 by 568, either way up, and find the family on the canvas after wins by the hints, against the shore and spread over the largest floe. They run the code for the sounds, but nobody has listened to those.
 
 ### Where the brief was silent
 

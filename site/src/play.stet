@@ -14,6 +14,7 @@ var attempt = first_attempt()
 var history = undo.History<Attempt>.new()
 pub live can_undo = @history.can_undo()
 
+pub live ending = @attempt.ending
 pub live level_index = @attempt.level_index
 pub live level = levels[@level_index]
 

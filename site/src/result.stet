@@ -1,16 +1,31 @@
 // The card that's shown once the family is gathered.
+import page
 import ./levels/levels { levels }
+import ./picture/layout { Span }
 import ./play
 import ./stage
 import ./stars { Stars }
 import ./rules/score { stars_for }
 import ./words { describe_result }
 
+// In pixels.
+const gap_to_family = 6
+
 const open_dialog = "dialog[open]"
 
 pub view Result(on.browse) {
-  // The card moves up if it would cover the family.
-  var is_family_low = family_height() > 0.55
+  // The card's height depends on the window, the font and the sentence.
+  task measure {
+    restart on stage.window_size
+
+    await next_draw()
+    card = page.rect("#card") else return
+    room = page.rect("#card-room") else return
+    stage.make_room_for_card(card.height.ceil().to_int_clamped() + gap_to_family, Span {
+      from: room.y.to_int_clamped(),
+      to: (room.y + room.height).to_int_clamped(),
+    })
+  }
 
   // Nothing behind a dialog can take the focus, so the main button waits for that to close.
   task take_focus {
@@ -18,32 +33,30 @@ pub view Result(on.browse) {
     Window.focus("onward")
   }
 
-  <section class="glass result" class.high={@is_family_low} aria-label="Result">
-    <Stars count={stars_for(play.game.turns(), play.level.par)}/>
-    <h2>"All together!"</h2>
-    <p id="result">{describe_result(play.game, play.level.par)}</p>
-    <div class="row">
-      <button on.click={play.restart()}>"Play again"</button>
-      if play.level_index + 1 < levels.size {
-        <button
-          class="go"
-          id="onward"
-          aria-describedby="result"
-          on.click={play.open_level(play.level_index + 1)}
-        >
-          "Next level"
-        </button>
-      } else {
-        <button class="go" id="onward" aria-describedby="result" on.click={on.browse()}>
-          "See your stars"
-        </button>
-      }
-    </div>
-  </section>
-}
-
-// How far down the window the family's floe is, from 0 to 1.
-fn family_height() -> F64 {
-  home = play.game.lagoon.floes[play.game.penguins[0].perch.floe]
-  stage.camera.pixel_of(home.center).y / stage.camera.size.y
+  <div id="card-room" class.high={stage.layout.is_card_high}>
+    <section class="glass result" id="card" aria-label="Result">
+      <div class="heading">
+        <Stars count={stars_for(play.game.turns(), play.level.par)}/>
+        <h2>"All together!"</h2>
+      </div>
+      <p id="result">{describe_result(play.game, play.level.par)}</p>
+      <div class="row">
+        <button on.click={play.restart()}>"Play again"</button>
+        if play.level_index + 1 < levels.size {
+          <button
+            class="go"
+            id="onward"
+            aria-describedby="result"
+            on.click={play.open_level(play.level_index + 1)}
+          >
+            "Next level"
+          </button>
+        } else {
+          <button class="go" id="onward" aria-describedby="result" on.click={on.browse()}>
+            "See your stars"
+          </button>
+        }
+      </div>
+    </section>
+  </div>
 }

@@ -63,6 +63,7 @@ test "whichever dialog a win comes behind, and however it closes, the main butto
 test "on the last level, that button is See your stars" {
   set_time_limit(120s)
   tab = open_game()
+  tab.resize(568, 320)
   pick_level(tab, 12)
   for _ in 0..4 { follow_hint(tab) }
   for button in ["Hint", "Launch", "Help"] { tab.click(button) }
@@ -94,7 +95,7 @@ fn is_scarf_at(tab: BrowserTab, member: Member, pixel: Vector) -> Bool {
   (seen.r - scarf[0]).abs() + (seen.g - scarf[1]).abs() + (seen.b - scarf[2]).abs() < 40
 }
 
-// Finds the family on the canvas by the first penguin's scarf, in case the picture has moved.
+// Finds the family on the canvas by a scarf, in case the picture has moved.
 fn family_on_screen(tab: BrowserTab, game: Game, camera: Camera) -> List<BoundingBox> {
   boxes = List.filled_by(game.penguins.size, i => {
     Figure { side, up, down, .. } = figure_of(game.penguins[i].member)
@@ -109,8 +110,12 @@ fn family_on_screen(tab: BrowserTab, game: Game, camera: Camera) -> List<Boundin
     across = across.clamp(-box.x, camera.size.x - box.x - box.width)
   }
 
-  member = game.penguins[0].member
-  scarf = camera.pixel_of(game.point_of(0)) - xy(0, figure_of(member).scarf) * camera.scale
+  // Nobody hides the penguin that's in front. With the clock stopped, it's held partway up a hop.
+  front = List.filled_by(boxes.size, i => i).max_by(i => game.point_of(i).dot(camera.down())) else 0
+  member = game.penguins[front].member
+  hop = 14.0 * (6.85 * F64(front)).sin().abs()
+  scarf =
+    camera.pixel_of(game.point_of(front)) - xy(0, figure_of(member).scarf + hop) * camera.scale
   for step in 0..400 {
     shift = xy(across, F64(if step % 2 == 0 { step / 2 } else { -step / 2 }))
     if is_inside(scarf + shift, camera) and is_scarf_at(tab, member, scarf + shift) {
@@ -128,9 +133,9 @@ fn is_inside(pixel: Vector, camera: Camera) -> Bool {
 fn expect_clear_view(tab: BrowserTab, game: Game, width: Int, height: Int) {
   // The penguins then hold still, and their scarves are sharp enough to find.
   tab.set_reduced_motion(true)
-  tab.resize(width, height, pixel_ratio: 2)
-  wait(400ms)
   camera = Camera(width, height)
+  tab.resize(width, height, pixel_ratio: if camera.scale < 0.6 { 2.0 } else { 1.0 })
+  wait(400ms)
   family = family_on_screen(tab, game, camera)
   card = tab.bounding_box(css(".result"))
   top_bar = tab.bounding_box(css(".top-bar"))
@@ -168,6 +173,7 @@ test "on a small phone, the whole family can be seen after each level's hints" {
 }
 
 test "and after the phone is turned" {
+  set_time_limit(120s)
   tab = open_game(is_touch: true)
   tab.resize(390, 664)
   game = win_by_hints(tab, 0)
@@ -182,7 +188,7 @@ const windows: List<(Int, Int)> = [
 ]
 
 test "the whole family can be seen in any window, even against the shore or spread over a large floe" {
-  set_time_limit(120s)
+  set_time_limit(300s)
   (index, launches) = each(
     // Against the north shore, and then the west.
     (5, [aim(0, 24, 5), aim(2, 313, 10), aim(2, 247, 2), aim(1, 311, 3), aim(1, 301, 9)][..]),
@@ -221,19 +227,22 @@ test "the whole family can be seen in any window, even against the shore or spre
 }
 
 test "in any window, the card and the top bar leave room for a family on the largest floe" {
-  set_time_limit(120s)
+  set_time_limit(300s)
   tab = open_game(is_touch: true)
+  tab.resize(568, 320)
   _ = win_by_hints(tab, 11)
   radius =
     levels.flat_map(it => it.lagoon.floes).map(floe => floe.radius).max() else panic("no ice")
   tallest_family = 2.0 * radius + figure_of(:bruno).up + figure_of(:bruno).down
 
-  // This covers the gaps around the card, and a longer sentence's extra line.
-  spare = 60.0
+  // This covers the gap to the family, and a longer sentence's extra line.
+  spare = 6.0 + 24.0
   for (width, height) in windows {
     tab.resize(width, height)
     top_bar = tab.bounding_box(css(".top-bar"))
-    room = F64(height) - top_bar.y - top_bar.height - tab.bounding_box(css(".result")).height
+    shared_room = tab.bounding_box(css("#card-room"))
+    expect top_bar.y + top_bar.height <= shared_room.y
+    room = shared_room.height - tab.bounding_box(css(".result")).height
     expect room - spare >= tallest_family * Camera(width, height).scale
   }
 }

@@ -8,9 +8,10 @@ import ./picture/backdrop { draw_backdrop }
 import ./picture/camera { Camera }
 import ./picture/guide { draw_chosen_ring, draw_guide, draw_sample_drag }
 import ./picture/ice { draw_ice }
+import ./picture/layout { Layout, Span, arrange, shift_into }
 import ./picture/palette { palette_of }
 import ./picture/pen { Pen }
-import ./picture/penguins { draw_penguins }
+import ./picture/penguins { draw_penguins, family_spans }
 import ./picture/sea { draw_sea, draw_snowfall }
 import ./rules/geometry { xy }
 
@@ -20,9 +21,25 @@ const sharpest_ratio = 2.0
 // A hidden tab gets no frames, so a long gap counts as a short one.
 const longest_frame_seconds = 0.25
 
-var window_size = Window.size()
-pub live camera = Camera(@window_size.0, @window_size.1)
+pub var window_size = Window.size()
+live centered = Camera(@window_size.0, @window_size.1)
+
+// The result card's height, and the part of the window that it shares with the family.
+var card: (Size, Span)? = none
+
+// After a win, the card and the lagoon are placed for where the family will be once the ice stops.
+live family = family_spans(@centered, play.ending)
+pub live layout = if @card is some((height, room)) { arrange(@family.1, room, height) } else { Layout {} }
+live camera = if play.is_won {
+  across = shift_into(@family.0, Span { from: 0, to: @window_size.0 })
+  Camera { ..@centered, shift: xy(F64(across), F64(@layout.shift)) }
+} else {
+  @centered
+}
+
 live palette = palette_of(play.level.sky)
+
+pub fn make_room_for_card(height: Size, room: Span) { @card = (height, room) }
 
 task follow_window {
   loop {
@@ -34,7 +51,7 @@ task follow_window {
 pub view Stage() {
   // A new key replaces the canvas, so it's painted again.
   <canvas
-    key="{@window_size.0} {@window_size.1} {play.level.sky.name}"
+    key="{@window_size.0} {@window_size.1} {@camera.shift.x} {@camera.shift.y} {play.level.sky.name}"
     aria-hidden="true"
     on.mount={paint_backdrop(element)}
   ></canvas>

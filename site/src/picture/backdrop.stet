@@ -7,7 +7,8 @@ import ./palette { Palette }
 import ./pen { Pen, fill_shape, noise }
 
 pub fn draw_backdrop(pen: Pen, camera: Camera, palette: Palette) {
-  reach = (camera.point_at(xy(0, 0)) - middle).abs() + 60.0
+  corners = [xy(0, 0), camera.size].map(pixel => (camera.point_at(pixel) - middle).abs())
+  reach = corners[0].max(corners[1]) + 60.0
   sea = pen.create_radial_gradient(middle.x, middle.y, 60, middle.x, middle.y, 820)
   sea.add_color_stop(0, palette.shallows)
   sea.add_color_stop(1, palette.deeps)

@@ -11,7 +11,8 @@ const tallest_with_thin_bars = 500
 const largest_share_for_bars = 0.5
 
 // In a window that's taller than it's wide, the lagoon is turned so that east is at the bottom.
-pub data Camera { size: Vector, is_turned: Bool, scale: F64 }
+// `shift` is how many pixels it's moved from the middle of the window.
+pub data Camera { size: Vector, is_turned: Bool, scale: F64, shift: Vector = xy(0, 0) }
 
 pub fn Camera.new(width: Int, height: Int) -> Camera {
   size = xy(F64(max(width, 1)), F64(max(height, 1)))
@@ -40,11 +41,11 @@ pub fn Camera.down(self) -> Vector {
 
 pub fn Camera.pixel_of(self, point: Vector) -> Vector {
   offset = (point - lagoon.middle) * @scale
-  @size / 2.0 + (if @is_turned { offset.perpendicular() } else { offset })
+  @size / 2.0 + @shift + (if @is_turned { offset.perpendicular() } else { offset })
 }
 
 pub fn Camera.point_at(self, pixel: Vector) -> Vector {
-  offset = (pixel - @size / 2.0) / @scale
+  offset = (pixel - @size / 2.0 - @shift) / @scale
   lagoon.middle + (if @is_turned { -offset.perpendicular() } else { offset })
 }
 
