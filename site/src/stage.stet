@@ -29,7 +29,13 @@ var card: (Size, Span)? = none
 
 // After a win, the card and the lagoon are placed for where the family will be once the ice stops.
 live family = family_spans(@centered, play.ending)
-pub live layout = if @card is some((height, room)) { arrange(@family.1, room, height) } else { Layout {} }
+
+pub live layout = if @card is some((height, room)) {
+  arrange(@family.1, room, height)
+} else {
+  Layout {}
+}
+
 live camera = if play.is_won {
   across = shift_into(@family.0, Span { from: 0, to: @window_size.0 })
   Camera { ..@centered, shift: xy(F64(across), F64(@layout.shift)) }

@@ -17,14 +17,18 @@ const cheering_reach = [xy(-44, -69), xy(44, 17)]
 
 // The pixels that the cheering family takes up, across the window and then down it.
 pub fn family_spans(camera: Camera, game: Game) -> (Span, Span) {
-  corners = List.filled_by(game.penguins.size, i => camera.pixel_of(game.point_of(i)))
+  corners = List
+    .filled_by(game.penguins.size, i => camera.pixel_of(game.point_of(i)))
     .flat_map(feet => cheering_reach.map(reach => feet + reach * camera.scale))
   (span_of(corners.map(corner => corner.x)), span_of(corners.map(corner => corner.y)))
 }
 
 fn span_of(places: [F64]) -> Span {
   sorted = places.sorted()
-  Span { from: sorted[0].floor().to_int_clamped(), to: sorted[sorted.size - 1].ceil().to_int_clamped() }
+  Span {
+    from: sorted[0].floor().to_int_clamped(),
+    to: sorted[sorted.size - 1].ceil().to_int_clamped(),
+  }
 }
 
 pub fn draw_penguins(pen: Pen, camera: Camera, game: Game, seconds: F64) {
