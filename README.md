@@ -23,6 +23,21 @@ It's written in Stet, whose pages are experimental, and it has only been tried i
 - **A win** dismisses a hint's offer to start over. If it comes behind any dialog, the card's main button has the focus once that closes.
 - Once the ice has stopped after a win, neither the card nor the top bar covers a penguin, in any window down to 320 by 568, either way up. The card goes to the top or the bottom, and if that isn't enough, the lagoon moves just as far as it has to.
 
+## Making levels
+
+**Make a level**, in Levels, opens an editor on a copy of the open level's start, with its title, sky and any current. It works by mouse, touch or keys, in windows down to 320 by 568, either way up.
+
+- You can add, move and remove floes, rocks and penguins, resize a floe, switch the ridge on each of its eight sides, and type a title. A floe moves or goes with its penguins.
+- A level has 2 to 8 floes, up to 4 rocks, 2 to 5 different family members, and a title of 1 to 24 characters that isn't blank. A floe is 160 to 380 wide and 160 to 360 high, and neither is over 1.5 times the other. The editor stops at these limits.
+- A layout is unsound if a floe overlaps a floe, a rock or the slush, a penguin is off the ice or overlaps a ridge or penguin, or the family is already together. The editor marks and names the trouble.
+- **Undo** takes back each edit, or whole drag.
+- There's one draft, and a reload keeps it. **Keep editing** in Levels returns to it, and replacing an unsaved one asks first. Leaving the editor returns to the game in progress, untouched.
+- **Try it** plays a sound layout by the usual rules, with no hint, par, stars or best. A win in 20 turns or fewer enables Save. The fewest turns become the par, and those launches become the hints. On a tie, the first win stays. After any edit but the title it must be won again, though undoing the edit brings the win back.
+- **Save** adds the level to My levels, where it plays like the twelve, but its stars aren't in the total of 36. Two made levels are the same only if title, layout and hints all match. The same one is never listed twice, and different ones never share a best or a kept game, with each other or with the twelve. If saving fails, the page says so, and the level can still be played and sent.
+- **Delete** asks first, and removes the level and its best. If it was open, the first level not yet won opens.
+- **Copy link** gives a link that holds the whole level in under 2,000 characters, and needs no server. If copying is refused, the link is shown. Opening it adds the level to My levels, and acts like picking it there.
+- A link that's damaged, breaks a limit, has an unsound layout, or whose hints don't win in its par, shows "That link isn't a level that can be played." It changes nothing.
+
 ## The rules, and how they're checked
 
 The proofs are about calls that return. They don't rule out a panic, or a turn that never ends. They also stop at the geometry, which the claims share with the code: measuring a distance, turning a spot with its floe, and telling whether a point is on a floe or inside the shore. That's only tested, and so are the numbers, such as a penguin's width and the length of a skim.
