@@ -12,7 +12,7 @@ fn main() {
 fn report(level: Level) -> Text {
   var by_order = Map<Text, List<Route>>()
   for route in shortest_routes(level.start(), 7, 120) {
-    order = route.aims.map(aim => level.penguins[aim.penguin].member.title).join(", ")
+    order = route.aims.map(aim => level.plan.penguins[aim.penguin].member.title).join(", ")
     by_order.get_or_insert("{order} in {route.game.turns()}", []).push(route)
   }
 

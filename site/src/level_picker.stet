@@ -1,7 +1,8 @@
 // A dialog with a small map of each level, and the stars that it has earned.
 import widgets/dialog
-import ./levels/level { Level, Sky }
+import ./levels/level { Level }
 import ./levels/levels { levels }
+import ./levels/plan { Sky }
 import ./picture/figure { scarf_color }
 import ./picture/palette { palette_of }
 import ./play
@@ -30,7 +31,7 @@ pub view LevelPicker(on.close) {
       <h3>{sky.title}</h3>
       <div class="tiles">
         for index, level in levels key index {
-          if level.sky == sky { <Tile index={index} on.pick={pick(index)}/> }
+          if level.plan.sky == sky { <Tile index={index} on.pick={pick(index)}/> }
         }
       </div>
     }
@@ -62,7 +63,8 @@ view Tile(index: Int, on.pick) {
 }
 
 view Chart(level: Level) {
-  palette = palette_of(level.sky)
+  game = level.start()
+  palette = palette_of(level.plan.sky)
 
   <svg
     class="chart"
@@ -70,17 +72,17 @@ view Chart(level: Level) {
     aria-hidden="true"
     style.background-color={palette.shallows}
   >
-    for i, floe in level.lagoon.floes key i {
+    for i, floe in game.lagoon.floes key i {
       <polygon points={points_of(floe, floe.outline.corners())} fill={palette.snow}/>
       for j, ridge in floe.ridges key j {
         <polyline points={points_of(floe, [ridge.from, ridge.to])}/>
       }
     }
-    for i, rock in level.lagoon.rocks key i {
+    for i, rock in game.lagoon.rocks key i {
       <circle cx={rock.center.x} cy={rock.center.y} r={rock.radius} fill="#4b5870"/>
     }
-    for i, penguin in level.penguins key i {
-      point = penguin.perch.point(level.lagoon.floes)
+    for i, penguin in game.penguins key i {
+      point = penguin.perch.point(game.lagoon.floes)
       <circle cx={point.x} cy={point.y} r="26" fill={scarf_color(penguin.member)}/>
     }
   </svg>

@@ -231,8 +231,8 @@ test "in any window, the card and the top bar leave room for a family on the lar
   tab = open_game(is_touch: true)
   tab.resize(568, 320)
   _ = win_by_hints(tab, 11)
-  radius =
-    levels.flat_map(it => it.lagoon.floes).map(floe => floe.radius).max() else panic("no ice")
+  radius = levels.flat_map(it => it.plan.lagoon().floes).map(floe => floe.radius).max()
+    else panic("no ice")
   tallest_family = 2.0 * radius + figure_of(:bruno).up + figure_of(:bruno).down
 
   // This covers the gap to the family, and a longer sentence's extra line.

@@ -43,7 +43,7 @@ live camera = if play.is_won {
   @centered
 }
 
-live palette = palette_of(play.level.sky)
+live palette = palette_of(play.level.plan.sky)
 
 pub fn make_room_for_card(height: Size, room: Span) { @card = (height, room) }
 
@@ -57,7 +57,7 @@ task follow_window {
 pub view Stage() {
   // A new key replaces the canvas, so it's painted again.
   <canvas
-    key="{@window_size.0} {@window_size.1} {@camera.shift.x} {@camera.shift.y} {play.level.sky.name}"
+    key="{@window_size.0} {@window_size.1} {@camera.shift.x} {@camera.shift.y} {play.level.plan.sky.name}"
     aria-hidden="true"
     on.mount={paint_backdrop(element)}
   ></canvas>
@@ -97,7 +97,7 @@ fn animate(canvas: HTMLCanvasElement) {
 }
 
 fn draw_scene(pen: Pen, seconds: F64) {
-  draw_sea(pen, @camera, play.level.sky, play.game.lagoon.currents, seconds)
+  draw_sea(pen, @camera, play.level.plan.sky, play.game.lagoon.currents, seconds)
   feedback.effects.draw(pen, @camera, :water)
   draw_ice(pen, @camera, @palette, play.game.lagoon, seconds)
   feedback.effects.draw(pen, @camera, :ice)

@@ -1,9 +1,12 @@
+import crc
 import random
 import ../rules/aim { Aim, Heading, Strength }
 import ../rules/forecast { forecast }
 import ./chart { chart_for }
 import ./referee { play_fair_turn }
 import ../rules/game { Game }
+import ../rules/family { Penguin }
+import ../rules/lagoon { Current }
 
 test "every level can be won in its par, and no sooner along that route" {
   level = levels[each(0..levels.size)]
@@ -16,14 +19,14 @@ test "every level can be won in its par, and no sooner along that route" {
 }
 
 test "every level starts with its penguins on the ice, and no floe touching anything" {
-  level = levels[each(0..levels.size)]
-  for penguin in level.penguins {
-    expect level.lagoon.floes[penguin.perch.floe].outline.contains(penguin.perch.spot)
+  game = levels[each(0..levels.size)].start()
+  for penguin in game.penguins {
+    expect game.lagoon.floes[penguin.perch.floe].outline.contains(penguin.perch.spot)
   }
 
-  var lagoon = copy level.lagoon
+  var lagoon = copy game.lagoon
   lagoon.drift()
-  expect lagoon == level.lagoon
+  expect lagoon == game.lagoon
 }
 
 test "every level starts with its family apart, and room for each of them" {
@@ -37,7 +40,7 @@ fn room_around(game: Game, penguin: Int) -> F64 {
 }
 
 test "every floe is convex with its corners clockwise, as the geometry assumes" {
-  for floe in levels[each(0..levels.size)].lagoon.floes {
+  for floe in levels[each(0..levels.size)].plan.lagoon().floes {
     for side in floe.outline.sides {
       expect floe.outline.corners().all(corner => side.depth_of(corner) > -1e-9)
     }
@@ -45,7 +48,7 @@ test "every floe is convex with its corners clockwise, as the geometry assumes" 
 }
 
 test "no floe has a corner so sharp that a step inland from it leaves the ice" {
-  for floe in levels[each(0..levels.size)].lagoon.floes {
+  for floe in levels[each(0..levels.size)].plan.lagoon().floes {
     sides = floe.outline.sides
     for i, side in sides {
       expect side.outward.dot(sides[(i + 1) % sides.size].outward) > 0.0
@@ -121,4 +124,28 @@ test "a penguin on the rim can still leave when another floe's ridge has drifted
   }
 
   expect escapes > 0
+}
+
+// Kept games and best results were played on these very floes, so a change here loses them.
+test "the twelve start just as they always have, to the last digit" {
+  var digits = ""
+  for game in levels.map(it => it.start()) {
+    for floe in game.lagoon.floes {
+      spots = floe.outline.corners() + floe.ridges.flat_map(ridge => [ridge.from, ridge.to])
+      for spot in spots {
+        digits.add("{floe.point_of(spot).x} {floe.point_of(spot).y} ")
+      }
+    }
+
+    for rock in game.lagoon.rocks { digits.add("{rock.center.x} {rock.center.y} {rock.radius} ") }
+    for Current { path, reach } in game.lagoon.currents {
+      digits.add("{path.from.x} {path.from.y} {path.to.x} {path.to.y} {reach} ")
+    }
+
+    for Penguin { member, perch } in game.penguins {
+      digits.add("{member.name} {perch.floe} {perch.spot.x} {perch.spot.y} ")
+    }
+  }
+
+  expect crc.crc32(0, digits) == 2838469183
 }

@@ -1,5 +1,5 @@
 // The colors of the sea and the ice under each sky.
-import ../levels/level { Sky }
+import ../levels/plan { Sky }
 
 pub data Palette {
   shallows: Literal,

@@ -1,7 +1,7 @@
 // Whatever moves in the water and the air. Only the currents matter to the game.
 import browser
 import math { pi }
-import ../levels/level { Sky }
+import ../levels/plan { Sky }
 import ../rules/geometry { Vector, xy }
 import ../rules/lagoon { Current, height, middle, width }
 import ./camera { Camera }
