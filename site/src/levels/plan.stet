@@ -55,6 +55,9 @@ pub data Plan {
     Member.all.all(member => penguins.count(stand => stand.member == member) <= 1),
     penguins.all(stand => 0 <= (stand.floe else 0) < plates.size)
 
+// Each has its position in the plan's list of that kind.
+pub type Piece = floe(Int) | rock(Int) | penguin(Int)
+
 const ridge_inset = 11.0
 
 // An uneven octagon. Its corners are on an ellipse, which keeps it convex.
@@ -85,6 +88,17 @@ pub fn Plan.lagoon(self) -> Lagoon {
     floes: @plates.map(plate => plate.floe()),
     rocks: @rocks.map(rock => Rock { center: at(rock.x, rock.y), radius: F64(rock.radius) }),
     currents: if @has_current { [current] } else { [] },
+  }
+}
+
+pub fn Plan.point_of(self, piece: Piece) -> Vector {
+  match piece {
+    :floe(i) => at(@plates[i].x, @plates[i].y)
+    :rock(i) => at(@rocks[i].x, @rocks[i].y)
+    :penguin(i) => {
+      Stand { floe, x, y, .. } = @penguins[i]
+      if floe is some(under) { at(@plates[under].x, @plates[under].y) + at(x, y) } else { at(x, y) }
+    }
   }
 }
 

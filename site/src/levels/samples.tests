@@ -1,0 +1,37 @@
+// Random layouts, such as a player could make.
+import random
+import random { Rng }
+import ../rules/family { Member }
+import ./plan { Boulder, Plan, Plate, Stand, is_floe_size }
+
+// Most are small, so that many fit.
+fn random_plate(edit rng: Rng) -> Plate {
+  loop {
+    largest = if rng.chance(0.6) { 220 } else { 380 }
+    (width, height) = (rng.between(160, largest), rng.between(160, largest))
+    if not is_floe_size(width, height) { continue }
+    var ridges = [false; 8]
+    share = rng.float()
+    for side in 0..8 { ridges[side] = rng.chance(share) }
+    return Plate { x: rng.between(60, 1140), y: rng.between(60, 620), width, height, ridges }
+  }
+}
+
+fn random_rock(edit rng: Rng) -> Boulder {
+  Boulder { x: rng.between(0, 1200), y: rng.between(0, 680), radius: rng.between(36, 44) }
+}
+
+fn random_stand(edit rng: Rng, member: Member, floes: Int) -> Stand {
+  Stand { member, floe: rng.below(floes), x: rng.between(-110, 110), y: rng.between(-110, 110) }
+}
+
+// It's seldom sound.
+pub fn any_plan(edit rng: Rng) -> Plan {
+  floes = rng.between(2, 4)
+  Plan {
+    sky: :day,
+    plates: List.filled_by(floes, _ => random_plate(edit rng)),
+    rocks: List.filled_by(rng.below(3), _ => random_rock(edit rng)),
+    penguins: Member.all[..rng.between(2, 5)].map(member => random_stand(edit rng, member, floes)),
+  }
+}
