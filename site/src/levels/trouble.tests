@@ -1,8 +1,9 @@
 import random
 import ./chart { Plate, chart_for, gap_to_slush, standing_point }
-import ./level { penguin, plate, rock }
+import ./level { aim, penguin, plate, rock }
 import ./levels { levels }
-import ./samples { any_plan }
+import ./referee { play_fair_turn }
+import ./samples { any_plan, crowded_plan }
 
 const first_slide = levels[0].plan
 
@@ -84,4 +85,23 @@ test "the troubles of any layout are the ones that the referee's chart shows" (s
   }
 
   expect found.has(:already_together) == game.is_gathered()
+}
+
+fn play_on_crowded_layout(seed: Int) {
+  var rng = random.new(seed)
+  var game = crowded_plan(edit rng).start()
+  for _ in 0..12 {
+    launch = aim(rng.below(game.penguins.size), rng.below(360), 1 + rng.below(10))
+    if not play_fair_turn(edit game, launch) { break }
+  }
+}
+
+test "on crowded layouts, every launch keeps the rules" {
+  set_time_limit(120s)
+  play_on_crowded_layout(each(0..100))
+}
+
+test "games in which floes were once left wedged into each other" {
+  set_time_limit(120s)
+  play_on_crowded_layout(each(320, 1270, 3088, 3090, 4139, 5738))
 }

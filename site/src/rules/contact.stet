@@ -9,7 +9,7 @@ const bounce = 0.3
 pub data Rock { center: Vector, radius: F64 }
 
 // `normal` is the way that the floe has to move by `depth` to get clear.
-data Contact { point: Vector, normal: Vector, depth: F64 }
+pub data Contact { point: Vector, normal: Vector, depth: F64 }
 
 // Parts two floes wherever a corner of the first is inside the second.
 pub fn bump_floe(edit floe: Floe, edit other: Floe) {
@@ -30,7 +30,7 @@ pub fn bump_floe(edit floe: Floe, edit other: Floe) {
   other.shift(normal * (depth * (share - 1.0)))
 }
 
-fn deepest_corner(floe: Floe, other: Floe) -> Contact? {
+pub fn deepest_corner(floe: Floe, other: Floe) -> Contact? {
   if distance(floe.center, other.center) > floe.radius + other.radius { return none }
   floe.outline.sides
     .filter_map(side => contact_at(floe.point_of(side.segment.from), other))
@@ -45,23 +45,35 @@ fn contact_at(point: Vector, other: Floe) -> Contact? {
 }
 
 pub fn bump_rock(edit floe: Floe, rock: Rock) {
-  if distance(floe.center, rock.center) > floe.radius + rock.radius { return }
+  if rock_contact(floe, rock) is some(contact) { bump_fixed(edit floe, contact) }
+}
+
+fn rock_contact(floe: Floe, rock: Rock) -> Contact? {
+  if distance(floe.center, rock.center) > floe.radius + rock.radius { return none }
   spot = floe.spot_of(rock.center)
   point = floe.point_of(floe.outline.side_nearest_to(spot).segment.nearest_to(spot))
   depth = rock.radius - distance(point, rock.center)
   normal = (point - rock.center).normalize_or_zero()
-  if depth > 0.0 { bump_fixed(edit floe, Contact { point, normal, depth }) }
+  if depth > 0.0 { Contact { point, normal, depth } } else { none }
 }
 
 // Keeps a floe on the inner side of a shore.
 pub fn bump_shore(edit floe: Floe, shore: Side) {
-  if shore.depth_of(floe.center) > floe.radius { return }
+  if shore_contact(floe, shore) is some(contact) { bump_fixed(edit floe, contact) }
+}
+
+fn shore_contact(floe: Floe, shore: Side) -> Contact? {
+  if shore.depth_of(floe.center) > floe.radius { return none }
   corners = floe.outline.sides.map(side => floe.point_of(side.segment.from))
   point = corners.min_by(corner => shore.depth_of(corner)) else panic("an outline has corners")
   depth = -shore.depth_of(point)
-  if depth > 0.0 {
-    bump_fixed(edit floe, Contact { point, normal: -shore.outward, depth })
-  }
+  if depth > 0.0 { Contact { point, normal: -shore.outward, depth } } else { none }
+}
+
+// Everything that a floe is inside, apart from the other floes.
+pub fn fixed_contacts(floe: Floe, rocks: [Rock], shores: [Side]) -> List<Contact> {
+  rocks.filter_map(rock => rock_contact(floe, rock))
+    + shores.filter_map(shore => shore_contact(floe, shore))
 }
 
 fn bump_fixed(edit floe: Floe, contact: Contact) {

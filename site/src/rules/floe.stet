@@ -79,6 +79,13 @@ pub fn Floe.shoved(self, push: Momentum, point: Vector) -> Floe {
 // Moves the floe out of something that it overlaps, without changing its speed.
 pub fn Floe.shift(edit self, offset: Vector) { @center += offset }
 
+// Moves and turns the floe as a push at this point would, without changing its speed.
+pub fn Floe.pry(edit self, push: Vector, point: Vector) {
+  turn = (point - @center).cross(push) / @inertia
+  @center += push / @mass
+  @facing = (@facing + @facing.perpendicular() * turn).normalize_or_zero()
+}
+
 pub fn Floe.drift(edit self) {
   if @is_still() { return }
   @center += @velocity() * tick_seconds

@@ -4,12 +4,19 @@ import ./aim { Aim }
 import ./family { Penguin, Perch, penguin_radius }
 import ./floe { Floe, tick_seconds }
 import ./geometry { Vector, distance }
+import ./jam { ease, is_jammed }
 import ./lagoon { Lagoon }
 import ./landing { Landing, nearest_free_landing, penguin_fits }
 import ./slide { Slide, Stop }
 
 // The currents run for this long after each launch, so the ice waits while the player thinks.
 const current_ticks = 90
+
+// Floes that collide are parted within this many ticks. Any longer, and they're jammed.
+const longest_crunch = 40
+
+// A turn waits for a jam to ease, but only until this long after the launch, so that it does end.
+const jam_ticks = 720
 
 const swim_speed = 260.0
 pub const climb_ticks = 36
@@ -34,6 +41,7 @@ pub type Game {
   pub readonly motion: Motion = :standing,
   pub readonly is_at_rest: Bool = true,
   ticks_since_launch: Int = 0,
+  ticks_jammed: Int = 0,
   pub readonly launches: Int = 0,
   pub readonly swims: Int = 0,
 }
@@ -343,12 +351,18 @@ fn Game.is_current_running(self) -> Bool {
   @ticks_since_launch < current_ticks and not @lagoon.currents.is_empty()
 }
 
-fn Game.has_ice_stopped(self) -> Bool { @lagoon.is_still() and not @is_current_running() }
+fn Game.has_ice_stopped(self) -> Bool {
+  @lagoon.is_still()
+    and not @is_current_running()
+    and (@ticks_since_launch >= jam_ticks or @ticks_jammed == 0)
+}
 
 fn Game.move_ice(edit self) {
   proved require @motion is :standing | :sliding(_) | :treading(_)
 
   if @is_current_running() { @lagoon.flow() } else { @lagoon.stop_slow_ice() }
   @lagoon.drift()
+  @ticks_jammed = if is_jammed(@lagoon) { @ticks_jammed + 1 } else { 0 }
+  if @ticks_jammed > longest_crunch { ease(edit @lagoon) }
   @ticks_since_launch += 1
 }
