@@ -2,7 +2,7 @@
 import extra/undo
 import ./levels/levels { levels }
 import ./rules/aim { Aim }
-import ./rules/forecast { forecast }
+import ./rules/forecast { forecast, played, refusal_is_final }
 import ./rules/game { Game }
 
 pub type Attempt {
@@ -14,23 +14,6 @@ pub type Attempt {
   claim 0 <= @level_index < levels.size
   claim identical(played(levels[@level_index].start(), @launches), some(@ending))
   claim @ending.is_at_rest
-
-// This is none if the game would refuse one of the launches.
-spec fn played(start: Game, launches: [Aim]) -> Game? {
-  last = launches.last() else return start
-  before = try played(start, launches[..launches.size - 1])
-  if not (0 <= last.penguin < before.penguins.size) { return none }
-  forecast(before, last).map(outlook => outlook.after)
-}
-
-proof fn refusal_is_final(start: Game, launches: [Aim], count: Int) {
-  require 0 <= count <= launches.size and played(start, launches[..count]) is none
-  claim played(start, launches) is none
-
-  if count < launches.size {
-    refusal_is_final(start, launches[..launches.size - 1], count)
-  }
-}
 
 pub fn Attempt.new(level_index: Int) -> Attempt {
   Attempt { level_index, ending: levels[level_index].start() }

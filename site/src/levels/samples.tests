@@ -2,6 +2,9 @@
 import random
 import random { Rng }
 import ../rules/family { Member }
+import ./level { aim, plate }
+import ./levels { levels }
+import ./made { Design }
 import ./plan { Boulder, Plan, Plate, Stand, is_floe_size }
 import ./trouble { troubles }
 
@@ -75,4 +78,26 @@ pub fn crowded_plan(edit rng: Rng) -> Plan {
   }
 
   plan
+}
+
+// The ticket's levels: a copy of First Slide, and one with no ridges where that launch is a swim.
+pub const twin = Design { title: "Twin", plan: levels[0].plan, par: 1, hints: [aim(0, 78, 9)] }
+
+pub const ridgeless = Design {
+  title: "First Slide",
+  plan: Plan { ..twin.plan, plates: [twin.plan.plates[0], plate(750, 320, 340, 320)] },
+  par: 2,
+  hints: twin.hints,
+}
+
+pub const boat = Design {
+  title: "Zoë's <b>boat</b> & #1?",
+  plan: levels[7].plan,
+  par: 5,
+  hints: [aim(1, 52, 10), aim(1, 80, 7), aim(2, 142, 10), aim(3, 6, 7), aim(4, 224, 7)],
+}
+
+pub const overlapping = Design {
+  ..twin,
+  plan: Plan { ..twin.plan, plates: twin.plan.plates + [plate(300, 400, 200, 200)] },
 }
