@@ -18,6 +18,11 @@ canvas { position: fixed; inset: 0; width: 100%; height: 100%; }
 #lagoon { touch-action: none; user-select: none; cursor: crosshair; outline: none; }
 #lagoon.grabbable { cursor: grab; }
 
+/* A notice keeps off the bars, and a press goes through it to whatever it does cover. */
+.toasts { --toasts-inset: auto 12px var(--below-top-bar) auto; }
+.toasts, .toast { pointer-events: none; }
+.toast button { pointer-events: auto; }
+
 /* The bars */
 
 .glass {

@@ -1,9 +1,12 @@
 // Penguins on Loose Ice: gather a family on one floe, when every launch shoves the ice.
+import router
 import widgets/dialog
+import widgets/toasts
 import ./bars { LaunchBar, TopBar }
 import ./help { Help }
 import ./keys
 import ./level_picker { LevelPicker }
+import ./links
 import ./play
 import ./result { Result }
 import ./stage { Stage }
@@ -13,6 +16,12 @@ type Overlay = levels | help
 view Page() {
   var overlay: Overlay? = none
 
+  task follow_link {
+    restart on router.fragment()
+
+    if links.follow() { @overlay = none }
+  }
+
   <main class="dark" on.keydown={keys.press(event)}>
     <Stage/>
     <TopBar on.browse={@overlay = :levels} on.help={@overlay = :help}/>
@@ -20,5 +29,6 @@ view Page() {
     if @overlay == :levels { <LevelPicker on.close={@overlay = none}/> }
     if @overlay == :help { <Help on.close={@overlay = none}/> }
     <dialog.ConfirmDialog/>
+    <toasts.ToastList/>
   </main>
 }

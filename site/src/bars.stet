@@ -8,21 +8,21 @@ import ./words { describe_outlook, describe_swim }
 live message = if play.outlook is some(outlook) {
   describe_outlook(play.game, outlook)
 } else {
-  describe_swim(play.game) else play.level.tip
+  describe_swim(play.game) else play.course.tip()
 }
 
 pub view TopBar(on.browse, on.help) {
   <header class="top-bar">
     <hgroup class="glass">
       <h1>"Penguins on Loose Ice"</h1>
-      <p id="level">"{play.level_index + 1}. {play.level.title}"</p>
+      <p id="level">{play.course.title()}</p>
     </hgroup>
     <dl class="glass tally">
       <div>
         <dt>"Turns"</dt>
-        <dd id="turns" class.over={play.game.turns() > play.level.par}>"{play.game.turns()}"</dd>
+        <dd id="turns" class.over={play.game.turns() > play.course.par()}>"{play.game.turns()}"</dd>
       </div>
-      <div><dt>"Par"</dt><dd id="par">"{play.level.par}"</dd></div>
+      <div><dt>"Par"</dt><dd id="par">"{play.course.par()}"</dd></div>
     </dl>
     <div class="glass tools">
       <Tool

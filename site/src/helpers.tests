@@ -1,5 +1,7 @@
 // Steps that the page tests share.
 import test_tabs { BrowserTab, TestColor, css, open_blank_tab, wait }
+import ./levels/code { code_of }
+import ./levels/made { Design }
 import ./rules/aim { Aim }
 import ./rules/forecast { forecast }
 import ./rules/game { Game }
@@ -10,12 +12,12 @@ pub const north_shore = 110.0
 
 pub const lagoon = css("#lagoon")
 
-pub fn open_game(is_touch: Bool = false, browser: Str = "tab") -> BrowserTab {
+pub fn open_game(is_touch: Bool = false, browser: Str = "tab", address: Str = "/") -> BrowserTab {
   tab = open_blank_tab(browser: browser)
   tab.resize(1200, 900)
   tab.set_frame_rate(5)
   if is_touch { tab.add_touch_screen() }
-  tab.visit("/")
+  tab.visit(address)
   tab
 }
 
@@ -83,4 +85,19 @@ pub fn is_snow_at(tab: BrowserTab, x: F64, y: F64) -> Bool {
 // Whether Mabel is drawn standing at a point, going by her red scarf.
 pub fn is_mabel_at(tab: BrowserTab, x: F64, y: F64) -> Bool {
   color_at(tab, x, y - 20.0) == TestColor { r: 240, g: 72, b: 94, a: 255 }
+}
+
+pub fn link_to(design: Design) -> Text { "/#level={code_of(design)}" }
+
+// What each of My levels says of itself. This opens Levels, and closes it again.
+pub fn listed(tab: BrowserTab) -> List<Text> {
+  tab.click("Levels")
+  tiles = tab.texts(css("#my-levels .tile"))
+  tab.click("Close")
+  tiles
+}
+
+pub fn pick_made(tab: BrowserTab, title: Str) {
+  tab.click("Levels")
+  tab.click(css("#my-levels strong", text: title))
 }

@@ -1,21 +1,34 @@
 // The game in progress. The browser keeps its launches, which are played again to get it back.
 import json { Json }
 import ./attempt { Attempt, Replay, replay }
+import ./course { Course }
 import ./levels/levels { levels }
+import ./levels/made { Design, Made }
+import ./my_levels
 import ./rules/aim { Aim }
 
 const key = "game"
 
+// `level` is the title of one of the twelve. For a made level it's empty, and `made` has all of it.
+//
 // `turns` and `places` say how it came out. If a level or the physics has changed since, the same
 // launches could lead to a game that the player never had, or even to a win.
-data Kept { level: Text, launches: List<Aim>, turns: Int, places: List<(Int, Int)> }
+data Kept {
+  level: Text,
+  made: Design? = none,
+  launches: List<Aim>,
+  turns: Int,
+  places: List<(Int, Int)>,
+}
+
 Kept is Json { is_saved = true }
 
 fn kept_of(attempt: Attempt) -> Kept {
   game = attempt.ending
   points = List.filled_by(game.penguins.size, i => game.point_of(i))
   Kept {
-    level: levels[attempt.level_index].title,
+    level: if attempt.course is :numbered(index) { levels[index].title } else { "" },
+    made: if attempt.course is :made(made) { made.design } else { none },
     launches: attempt.launches,
     turns: game.turns(),
     places: points.map(it => (it.x.to_int_clamped(), it.y.to_int_clamped())),
@@ -24,8 +37,12 @@ fn kept_of(attempt: Attempt) -> Kept {
 
 // This is none if the game doesn't fit its level.
 fn restored(kept: Kept) -> Replay? {
-  index = try levels.find_where(level => level.title == kept.level)
-  replayed = try replay(index, kept.launches)
+  course: Course = match kept.made {
+    some(design) => :made(try Made.checked(design))
+    none => :numbered(try levels.find_where(level => level.title == kept.level))
+  }
+
+  replayed = try replay(course, kept.launches)
   if kept_of(replayed.attempt) == kept { replayed } else { none }
 }
 
@@ -34,7 +51,7 @@ pub proof fn comes_back(attempt: Attempt) {
   claim if kept_of(attempt) returns kept {
     if restored(kept) returns found {
       found is some(back)
-        and back.attempt.level_index == attempt.level_index
+        and identical(back.attempt.course, attempt.course)
         and back.attempt.launches == attempt.launches
         and identical(back.attempt.ending, attempt.ending)
     }
@@ -49,5 +66,7 @@ pub fn save(attempt: Attempt) {
 }
 
 pub fn load() -> Replay? {
-  restored(try json.try_decode<Kept>(try Storage.get(:local, key)))
+  kept = try json.try_decode<Kept>(try Storage.get(:local, key))
+  if kept.made is some(design) and not my_levels.all.has(design) { return none }
+  restored(kept)
 }

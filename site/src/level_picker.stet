@@ -1,8 +1,11 @@
 // A dialog with a small map of each level, and the stars that it has earned.
 import widgets/dialog
-import ./levels/level { Level }
+import widgets/toasts
+import ./course { Course }
 import ./levels/levels { levels }
-import ./levels/plan { Sky }
+import ./levels/made { Design, Made }
+import ./levels/plan { Plan, Sky }
+import ./my_levels
 import ./picture/figure { scarf_color }
 import ./picture/palette { palette_of }
 import ./play
@@ -10,12 +13,12 @@ import ./progress
 import ./rules/floe { Floe }
 import ./rules/geometry { Vector }
 import ./rules/lagoon { height, width }
-import ./rules/score { most_stars }
+import ./rules/score { most_stars, stars_for }
 import ./stars { Stars }
 
 pub view LevelPicker(on.close) {
-  fn pick(index: Int) {
-    play.open_level(index)
+  fn pick(course: Course) {
+    play.open_level(course)
     on.close()
   }
 
@@ -31,40 +34,70 @@ pub view LevelPicker(on.close) {
       <h3>{sky.title}</h3>
       <div class="tiles">
         for index, level in levels key index {
-          if level.plan.sky == sky { <Tile index={index} on.pick={pick(index)}/> }
+          if level.plan.sky == sky {
+            <Tile
+              id="level-{index + 1}"
+              title={Course.numbered(index).title()}
+              plan={level.plan}
+              par={level.par}
+              best={progress.best_of(level)}
+              aria-current={play.course == :numbered(index)}
+              on.click={pick(:numbered(index))}
+            />
+          }
         }
       </div>
     }
+    <MyLevels on.pick={pick(value)}/>
   </dialog.Dialog>
 }
 
-view Tile(index: Int, on.pick) {
-  level = levels[index]
+view MyLevels(on.pick: Course) {
+  fn pick(design: Design) {
+    // This fails only if the physics or the browser's storage has been changed.
+    made = Made.checked(design)
+      else return toasts.show("That level can't be played any more.", kind: :error)
 
-  <button
-    class="plain tile"
-    id="level-{index + 1}"
-    aria-current={index == play.level_index}
-    on.click={on.pick()}
-  >
-    <Chart level={level}/>
-    <strong>"{index + 1}. {level.title}"</strong>
+    on.pick(:made(made))
+  }
+
+  <section id="my-levels">
+    <h3>"My levels"</h3>
+    if my_levels.has_failed { <p class="alert danger">{my_levels.failure}</p> }
+    if my_levels.all.is_empty() {
+      <p class="muted">"Levels that you make or are sent go here."</p>
+    }
+    <div class="tiles">
+      for design, standing in my_levels.all key design {
+        <Tile
+          title={design.title}
+          plan={design.plan}
+          par={design.par}
+          best={standing.best}
+          aria-current={play.course is :made(made) and made.design == design}
+          on.click={pick(design)}
+        />
+      }
+    </div>
+  </section>
+}
+
+view Tile(title: Str, plan: Plan, par: Int, best: Int?, ...button) {
+  <button class="plain tile" ...>
+    <Chart plan={plan}/>
+    <strong>{title}</strong>
     <span class="record">
-      <Stars count={progress.stars_of(level)}/>
+      <Stars count={best.map(turns => stars_for(turns, par)) else 0}/>
       <small>
-        if progress.best_of(level) is some(best) {
-          "Best {best}, par {level.par}"
-        } else {
-          "Par {level.par}"
-        }
+        if best is some(turns) { "Best {turns}, par {par}" } else { "Par {par}" }
       </small>
     </span>
   </button>
 }
 
-view Chart(level: Level) {
-  game = level.start()
-  palette = palette_of(level.plan.sky)
+view Chart(plan: Plan) {
+  lagoon = plan.lagoon()
+  palette = palette_of(plan.sky)
 
   <svg
     class="chart"
@@ -72,17 +105,17 @@ view Chart(level: Level) {
     aria-hidden="true"
     style.background-color={palette.shallows}
   >
-    for i, floe in game.lagoon.floes key i {
+    for i, floe in lagoon.floes key i {
       <polygon points={points_of(floe, floe.outline.corners())} fill={palette.snow}/>
       for j, ridge in floe.ridges key j {
         <polyline points={points_of(floe, [ridge.from, ridge.to])}/>
       }
     }
-    for i, rock in game.lagoon.rocks key i {
+    for i, rock in lagoon.rocks key i {
       <circle cx={rock.center.x} cy={rock.center.y} r={rock.radius} fill="#4b5870"/>
     }
-    for i, penguin in game.penguins key i {
-      point = penguin.perch.point(game.lagoon.floes)
+    for i, penguin in plan.penguins key i {
+      point = plan.point_of(:penguin(i))
       <circle cx={point.x} cy={point.y} r="26" fill={scarf_color(penguin.member)}/>
     }
   </svg>

@@ -2,9 +2,9 @@
 import extra/undo
 import widgets/dialog
 import ./attempt { Attempt }
+import ./course { Course }
 import ./feedback
 import ./kept
-import ./levels/levels { levels }
 import ./progress
 import ./rules/aim { Aim, Heading, Strength }
 import ./rules/floe { tick_seconds }
@@ -15,8 +15,7 @@ var history = undo.History<Attempt>.new()
 pub live can_undo = @history.can_undo()
 
 pub live ending = @attempt.ending
-pub live level_index = @attempt.level_index
-pub live level = levels[@level_index]
+pub live course = @attempt.course
 
 // What's on the screen. During a turn, it's still on its way to the attempt's ending.
 pub var game = @attempt.ending
@@ -31,7 +30,7 @@ pub live is_won = @game.is_gathered()
 // Time that has passed, but doesn't yet make up a whole tick.
 var spare_seconds = 0.0
 
-fn first_attempt() -> Attempt { Attempt(progress.first_level_left() else 0) }
+fn first_attempt() -> Attempt { Attempt(progress.first_level_left()) }
 
 task resume {
   replay = kept.load() else return
@@ -47,10 +46,10 @@ task resume {
   @game = @attempt.ending
 }
 
-pub fn open_level(index: Int) {
-  if index != @level_index {
+pub fn open_level(course: Course) {
+  if course != @course {
     @history.clear()
-    begin(index)
+    begin(course)
   } else if @is_won {
     restart()
   }
@@ -58,11 +57,11 @@ pub fn open_level(index: Int) {
 
 pub fn restart() {
   if not @attempt.launches.is_empty() { @history.record(@attempt) }
-  begin(@level_index)
+  begin(@course)
 }
 
-fn begin(index: Int) {
-  @attempt = Attempt(index)
+fn begin(course: Course) {
+  @attempt = Attempt(course)
   show_attempt()
   choose(0)
 }
@@ -114,7 +113,7 @@ pub action hint() {
   skip if running
 
   if @game.is_gathered() { return }
-  if not @level.route.starts_with(@attempt.launches) {
+  if not @course.hints().starts_with(@attempt.launches) {
     detail = "Hints follow one route from the start, and your launches have taken another."
     if not await dialog.confirm("Start over for a hint?", detail: detail, accept: "Start over") {
       return
@@ -124,7 +123,7 @@ pub action hint() {
   }
 
   // While the route's last launch plays out, there's none left to aim.
-  next = @level.route.get(@attempt.launches.size) else return
+  next = @course.hints().get(@attempt.launches.size) else return
   @chosen = next.penguin
   @aim = next
 }

@@ -2,6 +2,7 @@ import test_tabs { css }
 import ./helpers {
   drag, follow_hint, lagoon, message, open_game, pick_level, settle, slide, text, turns,
 }
+import ./levels/levels { levels }
 
 with test_tabs
 

@@ -1,8 +1,10 @@
 // What the player has achieved, which is kept in the browser.
 import storage
 import ./attempt { Attempt }
+import ./course { Course }
 import ./levels/level { Level }
 import ./levels/levels { levels }
+import ./my_levels
 import ./rules/score { Bests, stars_for }
 
 live bests = storage.slot("bests", Bests {})
@@ -15,10 +17,16 @@ pub fn stars_of(level: Level) -> Int {
   best_of(level).map(turns => stars_for(turns, level.par)) else 0
 }
 
-pub fn first_level_left() -> Int? { levels.find_where(level => best_of(level) is none) }
+pub fn first_level_left() -> Course {
+  :numbered(levels.find_where(level => best_of(level) is none) else 0)
+}
 
 pub fn record_win(attempt: Attempt) {
   proved require attempt.ending.is_gathered()
 
-  @bests.change(it => it.record(levels[attempt.level_index].title, attempt.ending.turns()))
+  turns = attempt.ending.turns()
+  match attempt.course {
+    :numbered(index) => @bests.change(it => it.record(levels[index].title, turns))
+    :made(made) => my_levels.record(made.design, turns)
+  }
 }

@@ -36,24 +36,24 @@ pub view Result(on.browse) {
   <div id="card-room" class.high={stage.layout.is_card_high}>
     <section class="glass result" id="card" aria-label="Result">
       <div class="heading">
-        <Stars count={stars_for(play.game.turns(), play.level.par)}/>
+        <Stars count={stars_for(play.game.turns(), play.course.par())}/>
         <h2>"All together!"</h2>
       </div>
-      <p id="result">{describe_result(play.game, play.level.par)}</p>
+      <p id="result">{describe_result(play.game, play.course.par())}</p>
       <div class="row">
         <button on.click={play.restart()}>"Play again"</button>
-        if play.level_index + 1 < levels.size {
+        if play.course is :numbered(index) and index + 1 < levels.size {
           <button
             class="go"
             id="onward"
             aria-describedby="result"
-            on.click={play.open_level(play.level_index + 1)}
+            on.click={play.open_level(:numbered(index + 1))}
           >
             "Next level"
           </button>
         } else {
           <button class="go" id="onward" aria-describedby="result" on.click={on.browse()}>
-            "See your stars"
+            if play.course is :made(_) { "See my levels" } else { "See your stars" }
           </button>
         }
       </div>

@@ -157,7 +157,7 @@ fn expect_clear_view(tab: BrowserTab, game: Game, width: Int, height: Int) {
 fn win_by_hints(tab: BrowserTab, index: Int) -> Game {
   pick_level(tab, index + 1)
   for _ in levels[index].route { follow_hint(tab) }
-  (replay(index, levels[index].route) else panic("the route is refused")).attempt.ending
+  (replay(:numbered(index), levels[index].route) else panic("the route is refused")).attempt.ending
 }
 
 test "on a small phone, the whole family can be seen after each level's hints" {

@@ -43,7 +43,8 @@ live camera = if play.is_won {
   @centered
 }
 
-live palette = palette_of(play.level.plan.sky)
+live sky = play.course.plan().sky
+live palette = palette_of(@sky)
 
 pub fn make_room_for_card(height: Size, room: Span) { @card = (height, room) }
 
@@ -57,7 +58,7 @@ task follow_window {
 pub view Stage() {
   // A new key replaces the canvas, so it's painted again.
   <canvas
-    key="{@window_size.0} {@window_size.1} {@camera.shift.x} {@camera.shift.y} {play.level.plan.sky.name}"
+    key="{@window_size.0} {@window_size.1} {@camera.shift.x} {@camera.shift.y} {@sky.name}"
     aria-hidden="true"
     on.mount={paint_backdrop(element)}
   ></canvas>
@@ -97,7 +98,7 @@ fn animate(canvas: HTMLCanvasElement) {
 }
 
 fn draw_scene(pen: Pen, seconds: F64) {
-  draw_sea(pen, @camera, play.level.plan.sky, play.game.lagoon.currents, seconds)
+  draw_sea(pen, @camera, @sky, play.game.lagoon.currents, seconds)
   feedback.effects.draw(pen, @camera, :water)
   draw_ice(pen, @camera, @palette, play.game.lagoon, seconds)
   feedback.effects.draw(pen, @camera, :ice)
@@ -111,8 +112,8 @@ fn draw_aiming(pen: Pen, seconds: F64) {
   draw_chosen_ring(pen, play.game, play.chosen, seconds)
   if play.outlook is some(outlook) {
     draw_guide(pen, @camera, play.game, outlook)
-  } else if play.level_index == 0 and play.game.turns() == 0 {
-    sample = play.level.route[0]
+  } else if play.course == :numbered(0) and play.game.turns() == 0 {
+    sample = play.course.hints()[0]
     draw_sample_drag(pen, play.game.point_of(sample.penguin), sample.direction(), seconds)
   }
 }
