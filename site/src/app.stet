@@ -7,9 +7,15 @@ import ./help { Help }
 import ./keys
 import ./level_picker { LevelPicker }
 import ./links
+import ./my_levels
 import ./play
 import ./result { Result }
 import ./stage { Stage }
+
+with links.Copier = links.BrowserCopier {}
+
+// No level is deleted without a yes.
+claim before my_levels.remove(_) { dialog.confirm returned true }
 
 type Overlay = levels | help
 

@@ -1,12 +1,16 @@
 // What's being played.
 import ./levels/levels { levels }
-import ./levels/made { Made }
+import ./levels/made { Design, Made }
 import ./levels/plan { Plan }
 import ./rules/aim { Aim }
 
 pub type LevelIndex = Int where 0 <= it < levels.size
 
 pub type Course = numbered(LevelIndex) | made(Made)
+
+pub fn Course.is_made_from(self, design: Design) -> Bool {
+  self is :made(made) and made.design == design
+}
 
 pub fn Course.title(self) -> Text {
   match self {

@@ -65,8 +65,15 @@ pub fn save(attempt: Attempt) {
   _ = Storage.set(:local, key, none)
 }
 
+// Otherwise a deleted level that was added again would come back with its game, or its win.
+pub fn forget(design: Design) {
+  if stored()?.made == design { _ = Storage.set(:local, key, none) }
+}
+
+fn stored() -> Kept? { json.try_decode<Kept>(try Storage.get(:local, key)) }
+
 pub fn load() -> Replay? {
-  kept = try json.try_decode<Kept>(try Storage.get(:local, key))
+  kept = try stored()
   if kept.made is some(design) and not my_levels.all.has(design) { return none }
   restored(kept)
 }

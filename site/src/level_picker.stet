@@ -1,10 +1,14 @@
 // A dialog with a small map of each level, and the stars that it has earned.
+import browser
+import icons { Icon }
 import widgets/dialog
 import widgets/toasts
 import ./course { Course }
+import ./kept
 import ./levels/levels { levels }
 import ./levels/made { Design, Made }
 import ./levels/plan { Plan, Sky }
+import ./links
 import ./my_levels
 import ./picture/figure { scarf_color }
 import ./picture/palette { palette_of }
@@ -53,6 +57,9 @@ pub view LevelPicker(on.close) {
 }
 
 view MyLevels(on.pick: Course) {
+  // A link that the browser wouldn't copy.
+  var shown_link: Text? = none
+
   fn pick(design: Design) {
     // This fails only if the physics or the browser's storage has been changed.
     made = Made.checked(design)
@@ -61,7 +68,32 @@ view MyLevels(on.pick: Course) {
     on.pick(:made(made))
   }
 
-  <section id="my-levels">
+  action copy_link(design: Design) {
+    restart if running
+
+    link = links.whole_link(design)
+    if await links.Copier.write(link) is :copied {
+      toasts.show("Link copied.")
+    } else {
+      @shown_link = link
+    }
+  }
+
+  action delete(design: Design) {
+    skip if running
+
+    question = "Delete “{design.title}”?"
+    detail = "Its best result goes with it."
+    if not await dialog.confirm(question, detail: detail, accept: "Delete", is_destructive: true) {
+      return
+    }
+
+    my_levels.remove(design)
+    kept.forget(design)
+    if play.course.is_made_from(design) { play.open_level(progress.first_level_left()) }
+  }
+
+  <section id="my-levels" tabindex="-1">
     <h3>"My levels"</h3>
     if my_levels.has_failed { <p class="alert danger">{my_levels.failure}</p> }
     if my_levels.all.is_empty() {
@@ -69,17 +101,36 @@ view MyLevels(on.pick: Course) {
     }
     <div class="tiles">
       for design, standing in my_levels.all key design {
-        <Tile
-          title={design.title}
-          plan={design.plan}
-          par={design.par}
-          best={standing.best}
-          aria-current={play.course is :made(made) and made.design == design}
-          on.click={pick(design)}
-        />
+        <div class="made" role="group" aria-label={design.title}>
+          <Tile
+            title={design.title}
+            plan={design.plan}
+            par={design.par}
+            best={standing.best}
+            aria-current={play.course.is_made_from(design)}
+            on.click={pick(design)}
+          />
+          <div class="actions">
+            <button on.click={copy_link(design)}>"Copy link"</button>
+            <button class="ghost icon" aria-label="Delete" on.click={delete(design)}>
+              <Icon name={icons.trash_2}/>
+            </button>
+          </div>
+        </div>
       }
     </div>
   </section>
+  if @shown_link is some(link) { <ShownLink link={link} on.close={@shown_link = none}/> }
+}
+
+view ShownLink(link: Str, on.close) {
+  <dialog.Dialog class="stack" aria-label="Copy the link" on.close={on.close()}>
+    <label>
+      "This browser wouldn't copy the link, so copy it from here."
+      <input id="link" readonly autofocus value={link} on.mount={element.select()}/>
+    </label>
+    <button on.click={on.close()}>"Done"</button>
+  </dialog.Dialog>
 }
 
 view Tile(title: Str, plan: Plan, par: Int, best: Int?, ...button) {

@@ -20,6 +20,11 @@ pub fn add(made: Made) {
   report_failure()
 }
 
+pub fn remove(design: Design) {
+  @shelf.change(it => it.remove(design))
+  report_failure()
+}
+
 pub fn record(design: Design, turns: Int) {
   @shelf.change(it => it.record(design, turns))
   report_failure()
