@@ -91,15 +91,27 @@ pub fn Plan.lagoon(self) -> Lagoon {
   }
 }
 
-pub fn Plan.point_of(self, piece: Piece) -> Vector {
+pub fn Plan.pieces(self) -> List<Piece> {
+  List.filled_by(@plates.size, i => Piece.floe(i))
+    + List.filled_by(@rocks.size, i => Piece.rock(i))
+    + List.filled_by(@penguins.size, i => Piece.penguin(i))
+}
+
+// This is measured from the lagoon's corner.
+pub fn Plan.place_of(self, piece: Piece) -> (Int, Int) {
   match piece {
-    :floe(i) => at(@plates[i].x, @plates[i].y)
-    :rock(i) => at(@rocks[i].x, @rocks[i].y)
+    :floe(i) => (@plates[i].x, @plates[i].y)
+    :rock(i) => (@rocks[i].x, @rocks[i].y)
     :penguin(i) => {
       Stand { floe, x, y, .. } = @penguins[i]
-      if floe is some(under) { at(@plates[under].x, @plates[under].y) + at(x, y) } else { at(x, y) }
+      if floe is some(under) { (@plates[under].x + x, @plates[under].y + y) } else { (x, y) }
     }
   }
+}
+
+pub fn Plan.point_of(self, piece: Piece) -> Vector {
+  (x, y) = @place_of(piece)
+  at(x, y)
 }
 
 // Everyone has to be on a floe.
