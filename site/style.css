@@ -11,8 +11,8 @@
 }
 
 body { background: #0a2a4a; }
-dialog { background: #0c2140; }
-button:not(.ghost, .plain, .go, .primary), .ghost:enabled:hover { background: rgb(255 255 255 / 0.14); }
+dialog, option, .floating-panel, .toast { background: #0c2140; }
+button:not(.ghost, .plain, .go, .primary, .danger, [role="menuitem"]), .ghost:enabled:hover, .ghost[aria-expanded="true"], [role="menuitem"]:focus { background: rgb(255 255 255 / 0.14); }
 
 canvas { position: fixed; inset: 0; width: 100%; height: 100%; }
 #lagoon { touch-action: none; user-select: none; cursor: crosshair; outline: none; }

@@ -3,6 +3,8 @@ import router
 import widgets/dialog
 import widgets/toasts
 import ./bars { LaunchBar, TopBar }
+import ./editor/controls { EditorBars }
+import ./editor/editor
 import ./help { Help }
 import ./keys
 import ./level_picker { LevelPicker }
@@ -28,10 +30,14 @@ view Page() {
     if links.follow() { @overlay = none }
   }
 
-  <main class="dark" on.keydown={keys.press(event)}>
+  <main class="dark" on.keydown={if not editor.is_open { keys.press(event) }}>
     <Stage/>
-    <TopBar on.browse={@overlay = :levels} on.help={@overlay = :help}/>
-    if play.is_won { <Result on.browse={@overlay = :levels}/> } else { <LaunchBar/> }
+    if editor.is_open {
+      <EditorBars on.help={@overlay = :help}/>
+    } else {
+      <TopBar on.browse={@overlay = :levels} on.help={@overlay = :help}/>
+      if play.is_won { <Result on.browse={@overlay = :levels}/> } else { <LaunchBar/> }
+    }
     if @overlay == :levels { <LevelPicker on.close={@overlay = none}/> }
     if @overlay == :help { <Help on.close={@overlay = none}/> }
     <dialog.ConfirmDialog/>

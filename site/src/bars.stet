@@ -46,7 +46,7 @@ pub view TopBar(on.browse, on.help) {
 }
 
 // A narrow window shows only the icon.
-view Tool(label: Str, icon: icons.Drawing, ...button) {
+pub view Tool(label: Str, icon: icons.Drawing, ...button) {
   <button class="ghost" aria-label={label} ...><Icon name={icon}/><span>{label}</span></button>
 }
 

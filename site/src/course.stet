@@ -12,11 +12,15 @@ pub fn Course.is_made_from(self, design: Design) -> Bool {
   self is :made(made) and made.design == design
 }
 
-pub fn Course.title(self) -> Text {
+pub fn Course.name(self) -> Text {
   match self {
-    :numbered(index) => "{index + 1}. {levels[index].title}"
+    :numbered(index) => levels[index].title
     :made(made) => made.design.title
   }
+}
+
+pub fn Course.title(self) -> Text {
+  if self is :numbered(index) { "{index + 1}. {@name()}" } else { @name() }
 }
 
 pub fn Course.tip(self) -> Str {

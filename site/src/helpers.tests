@@ -101,3 +101,17 @@ pub fn pick_made(tab: BrowserTab, title: Str) {
   tab.click("Levels")
   tab.click(css("#my-levels strong", text: title))
 }
+
+pub fn make_level(tab: BrowserTab) {
+  for button in ["Levels", "Make a level"] { tab.click(button) }
+}
+
+pub fn keep_editing(tab: BrowserTab) {
+  for button in ["Levels", "Keep editing"] { tab.click(button) }
+}
+
+// Drags a piece in the editor.
+pub fn move_piece(tab: BrowserTab, from_x: F64, from_y: F64, to_x: F64, to_y: F64) {
+  drag(tab, from_x, from_y, to_x, to_y)
+  tab.pointer_up()
+}

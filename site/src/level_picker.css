@@ -9,6 +9,7 @@ h3 { margin: 0.8rem 0 0.3rem; color: var(--pale); font-size: 0.75rem; letter-spa
 .tile strong { overflow-wrap: anywhere; }
 .record { display: flex; flex-wrap: wrap; align-items: center; justify-content: space-between; color: var(--pale); }
 
+.making { gap: 6px; margin-top: 8px; }
 #my-levels { outline: none; }
 .made { display: grid; grid-template: 1fr auto / minmax(0, 1fr); }
 .actions { display: flex; gap: 2px; padding: 2px 6px 8px; }

@@ -4,6 +4,7 @@ import icons { Icon }
 import widgets/dialog
 import widgets/toasts
 import ./course { Course }
+import ./editor/editor
 import ./kept
 import ./levels/levels { levels }
 import ./levels/made { Design, Made }
@@ -26,6 +27,25 @@ pub view LevelPicker(on.close) {
     on.close()
   }
 
+  action make_level() {
+    skip if running
+
+    if editor.has_draft {
+      detail = "It hasn't been saved, and there's only room for one."
+      if not await dialog.confirm(
+        "Replace your draft?",
+        detail: detail,
+        accept: "Replace",
+        is_destructive: true,
+      ) {
+        return
+      }
+    }
+
+    editor.copy_open_level()
+    await on.close()
+  }
+
   <dialog.Dialog class="picker" aria-label="Choose a level" on.close={on.close()}>
     <header class="row">
       <h2>"Levels"</h2>
@@ -34,6 +54,19 @@ pub view LevelPicker(on.close) {
       </p>
       <button on.click={on.close()}>"Close"</button>
     </header>
+    <div class="row making">
+      <button on.click={make_level()}><Icon name={icons.pencil_ruler}/>"Make a level"</button>
+      if editor.has_draft {
+        <button
+          on.click={
+            editor.open()
+            on.close()
+          }
+        >
+          "Keep editing"
+        </button>
+      }
+    </div>
     for sky in Sky.all {
       <h3>{sky.title}</h3>
       <div class="tiles">

@@ -2,6 +2,7 @@
 import browser
 import router
 import widgets/toasts
+import ./editor/editor
 import ./levels/code { code_of, design_in }
 import ./levels/made { Design, Made }
 import ./my_levels
@@ -36,6 +37,7 @@ pub fn follow() -> Bool {
     return false
   }
 
+  editor.leave()
   my_levels.add(made)
   play.open_level(:made(made))
   true

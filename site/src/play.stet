@@ -66,12 +66,17 @@ fn begin(course: Course) {
   choose(0)
 }
 
-// Puts the attempt on the screen with its last turn played out, so a win in that turn counts.
 fn show_attempt() {
+  finish_turn()
+  kept.save(@attempt)
+}
+
+// Puts the attempt on the screen with its last turn played out, so a win in that turn counts.
+pub fn finish_turn() {
   @game = @attempt.ending
+  if @game.is_gathered() { @aim = none }
   feedback.clear()
   count_win()
-  kept.save(@attempt)
 }
 
 fn count_win() {

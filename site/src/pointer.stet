@@ -8,7 +8,7 @@ import ./rules/geometry { Vector, distance, xy }
 // These are in the lagoon's units.
 const reach = 50.0
 const distance_per_strength = 22.0
-const chest_height = 16.0
+pub const chest_height = 16.0
 
 // These are in pixels, since a finger is the same size on any screen.
 const least_reach = 32.0
@@ -67,7 +67,7 @@ task cancel_on_blur {
   }
 }
 
-fn point_of(event: PointerEvent, camera: Camera) -> Vector {
+pub fn point_of(event: PointerEvent, camera: Camera) -> Vector {
   camera.point_at(xy(event.x / event.width, event.y / event.height) * camera.size)
 }
 

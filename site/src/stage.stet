@@ -1,5 +1,8 @@
 // The canvases, which fill the window, and the loop that keeps them up to date.
 import browser
+import ./editor/dragging
+import ./editor/editor
+import ./editor/wording { describe_plan }
 import ./feedback
 import ./play
 import ./pointer
@@ -13,6 +16,7 @@ import ./picture/palette { palette_of }
 import ./picture/pen { Pen }
 import ./picture/penguins { draw_penguins, family_spans }
 import ./picture/sea { draw_sea, draw_snowfall }
+import ./picture/sketch { draw_sketch }
 import ./rules/geometry { xy }
 
 // More pixels than this cost time, and nobody can see them.
@@ -36,14 +40,14 @@ pub live layout = if @card is some((height, room)) {
   Layout {}
 }
 
-live camera = if play.is_won {
+live camera = if play.is_won and not editor.is_open {
   across = shift_into(@family.0, Span { from: 0, to: @window_size.0 })
   Camera { ..@centered, shift: xy(F64(across), F64(@layout.shift)) }
 } else {
   @centered
 }
 
-live sky = play.course.plan().sky
+live sky = if editor.is_open { editor.plan.sky } else { play.course.plan().sky }
 live palette = palette_of(@sky)
 
 pub fn make_room_for_card(height: Size, room: Span) { @card = (height, room) }
@@ -66,12 +70,18 @@ pub view Stage() {
     id="lagoon"
     tabindex="-1"
     role="img"
-    aria-label={describe_lagoon(play.game)}
-    class.grabbable={pointer.is_over_penguin}
-    on.pointerdown={pointer.press(event, @camera)}
-    on.pointermove={pointer.move(event, @camera)}
-    on.pointerup={pointer.release(event)}
-    on.pointercancel={pointer.cancel()}
+    aria-label={
+      if editor.is_open { describe_plan(editor.plan) } else { describe_lagoon(play.game) }
+    }
+    class.grabbable={editor.is_open or pointer.is_over_penguin}
+    on.pointerdown={
+      if editor.is_open { dragging.press(event, @camera) } else { pointer.press(event, @camera) }
+    }
+    on.pointermove={
+      if editor.is_open { dragging.move(event, @camera) } else { pointer.move(event, @camera) }
+    }
+    on.pointerup={if editor.is_open { dragging.release(event) } else { pointer.release(event) }}
+    on.pointercancel={if editor.is_open { dragging.cancel() } else { pointer.cancel() }}
     on.mount={await animate(element)}
   ></canvas>
 }
@@ -90,7 +100,8 @@ fn animate(canvas: HTMLCanvasElement) {
 
     // For someone who has asked for less motion, the scenery's clock stands still.
     is_calm = Window.matches_media("(prefers-reduced-motion: reduce)")
-    draw_scene(pen, if is_calm { 0.0 } else { last_frame / 1000.0 })
+    seconds = if is_calm { 0.0 } else { last_frame / 1000.0 }
+    if editor.is_open { draw_draft(pen, seconds) } else { draw_scene(pen, seconds) }
     now = await Window.next_frame()
     play.advance(min((now - last_frame) / 1000.0, longest_frame_seconds))
     last_frame = now
@@ -105,6 +116,13 @@ fn draw_scene(pen: Pen, seconds: F64) {
   if play.game.can_launch() { draw_aiming(pen, seconds) }
   draw_penguins(pen, @camera, play.game, seconds)
   feedback.effects.draw(pen, @camera, :penguins)
+  draw_snowfall(pen, @camera, seconds)
+}
+
+fn draw_draft(pen: Pen, seconds: F64) {
+  draw_sea(pen, @camera, @sky, editor.lagoon.currents, seconds)
+  draw_ice(pen, @camera, @palette, editor.lagoon, seconds)
+  draw_sketch(pen, @camera, editor.plan, editor.lagoon, editor.troubles, editor.chosen, seconds)
   draw_snowfall(pen, @camera, seconds)
 }
 

@@ -68,7 +68,7 @@ fn draw_penguin(pen: Pen, camera: Camera, game: Game, index: Int, seconds: F64) 
 // Rises from 0 to 1 and falls back, as the ticks go by.
 fn arch(ticks: Int, of: Int) -> F64 { (pi * F64(ticks) / F64(of)).sin() }
 
-fn draw_waiting(pen: Pen, member: Member, seconds: F64) {
+pub fn draw_waiting(pen: Pen, member: Member, seconds: F64) {
   pose = Pose {
     gaze: (3.0 * (seconds * 0.6).sin()).clamp(-1.0, 1.0),
     flap: 0.08 * (seconds * 2.2).sin(),

@@ -1,0 +1,101 @@
+// The editor's bars, which take the place of the game's.
+import icons { Icon }
+import widgets/menus
+import ../bars { Tool }
+import ../levels/edits { Addition }
+import ../rules/family { Member }
+import ./editor
+import ./wording { describe_troubles, name_of }
+
+live message = describe_troubles(editor.plan, editor.troubles, editor.chosen) else advice()
+
+// As a plain Text, it lets the field's handler hear a title that's too long, and turn it down.
+live title: Text = editor.draft.title
+
+fn advice() -> Text {
+  if editor.is_unkept {
+    return "This browser can't keep the draft, so a reload will lose it."
+  }
+
+  "Drag floes, rocks and penguins into place."
+}
+
+pub view EditorBars(on.help) {
+  <header class="top-bar editing">
+    <h1 class="sr-only">"Make a level"</h1>
+    <input
+      class="glass"
+      id="title"
+      aria-label="Title"
+      placeholder="Title"
+      autocomplete="off"
+      value={@title}
+      on.input={editor.retitle(value)}
+      on.blur={editor.stop_typing()}
+    />
+    <div class="glass tools">
+      <Tool
+        label="Undo"
+        icon={icons.undo_2}
+        disabled={not editor.can_undo}
+        on.click={editor.take_back()}
+      />
+      <AddMenu/>
+      <Tool label="Help" icon={icons.circle_question_mark} on.click={on.help()}/>
+      <Tool label="Leave" icon={icons.log_out} on.click={editor.leave()}/>
+    </div>
+  </header>
+  <footer class="glass bottom-bar editing">
+    <PieceControls/>
+    <p id="message" role="status" class.troubled={not editor.troubles.is_empty()}>{@message}</p>
+  </footer>
+}
+
+view AddMenu() {
+  live absent = Member.all.filter(member => editor.can(:add(:penguin(member))))
+
+  <menus.Menu class="ghost" aria-label="Add">
+    view label() { <Icon name={icons.plus}/><span>"Add"</span> }
+    <AddItem addition={:floe}>"Floe"</AddItem>
+    <AddItem addition={:rock}>"Rock"</AddItem>
+    for member in @absent {
+      <AddItem addition={:penguin(member)}>{member.title}</AddItem>
+    }
+    if @absent.is_empty() { <menus.MenuItem disabled>"Penguin"</menus.MenuItem> }
+  </menus.Menu>
+}
+
+// The lagoon takes the focus, so that the arrow keys move the new piece.
+view AddItem(addition: Addition, children: view()) {
+  <menus.MenuItem
+    disabled={not editor.can(:add(addition))}
+    on.click={
+      editor.add(addition)
+      Window.focus("lagoon")
+    }
+  >
+    children()
+  </menus.MenuItem>
+}
+
+view PieceControls() {
+  live pieces = editor.plan.pieces()
+
+  <div class="piece" tabindex="-1">
+    <select
+      aria-label="Piece"
+      value={@pieces.find(editor.chosen) else 0}
+      on.change={editor.choose(@pieces[value])}
+    >
+      for i, piece in @pieces key i { <option value={i}>{name_of(editor.plan, piece)}</option> }
+    </select>
+    <button
+      class="ghost icon"
+      aria-label="Remove"
+      disabled={not editor.can(:remove(editor.chosen))}
+      on.click={editor.make(:remove(editor.chosen))}
+    >
+      <Icon name={icons.trash_2}/>
+    </button>
+  </div>
+}

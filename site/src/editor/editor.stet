@@ -1,0 +1,128 @@
+// The draft, and what the player can do to it.
+import storage
+import extra/undo
+import ../levels/draft { Draft }
+import ../levels/edits { Addition, Edit, allows, edited, piece_for }
+import ../levels/levels { levels }
+import ../levels/made { longest_title }
+import ../levels/plan { Piece }
+import ../levels/trouble
+import ../play
+
+// There's one draft, whichever tab it's edited in. Nobody sees the default.
+live stored = storage.slot(
+  "draft",
+  Draft("", levels[0].plan),
+  shows_notice: false,
+  on.outside_change: start_afresh(),
+)
+
+pub live draft = @stored.value
+pub live has_draft = @stored.found is not none
+pub live is_unkept = @stored.has_failed
+
+pub var is_open = false
+
+var history = undo.History<Draft>.new()
+pub live can_undo = @history.can_undo()
+
+// A burst of typing is one step for Undo.
+var is_typing = false
+
+// Undo or Remove may take away the piece that was chosen.
+var choice = Piece.floe(0)
+pub live chosen = if @draft.plan.pieces().has(@choice) { @choice } else { Piece.floe(0) }
+
+// The move that a drag would make if it ended now.
+var pull: Edit? = none
+
+// What's on the screen.
+pub live plan = if @pull is some(move) { edited(@draft.plan, move) } else { @draft.plan }
+pub live lagoon = @plan.lagoon()
+pub live troubles = trouble.troubles(@plan)
+
+fn start_afresh() {
+  @history.clear()
+  @is_typing = false
+  @pull = none
+}
+
+// Replaces the draft with a copy of the open level's start.
+pub fn copy_open_level() {
+  @stored.set(Draft(play.course.name(), play.course.plan()))
+  start_afresh()
+  @choice = :floe(0)
+  open()
+}
+
+pub fn open() {
+  play.finish_turn()
+  @is_open = true
+  Window.focus("lagoon")
+}
+
+pub fn leave() {
+  if not @is_open { return }
+  @is_open = false
+  @pull = none
+  Window.focus("lagoon")
+}
+
+pub fn choose(piece: Piece) {
+  @choice = piece
+  @pull = none
+}
+
+pub fn can(change: Edit) -> Bool { allows(@draft.plan, change) }
+
+pub fn make(change: Edit) {
+  @pull = none
+  var next = copy @draft
+  next.rearrange(edited(@draft.plan, change))
+  if next == @draft { return }
+  @history.record(@draft)
+  @is_typing = false
+  @stored.set(next)
+}
+
+pub fn add(addition: Addition) {
+  if not can(:add(addition)) { return }
+  @choice = piece_for(@draft.plan, addition)
+  make(:add(addition))
+}
+
+pub fn pull_to(east: Int, south: Int) { @pull = :move(@chosen, east, south) }
+
+pub fn let_go() {
+  if @pull is some(move) { make(move) }
+}
+
+pub fn cancel_pull() { @pull = none }
+
+// A full title takes no more, and one that's pasted is cut short.
+pub fn retitle(typed: Str) {
+  if typed.char_count() > longest_title and @draft.title.char_count() == longest_title { return }
+  var title = ""
+  for c in typed.chars {
+    if title.char_count() == longest_title { break }
+    title.push_char(c)
+  }
+
+  if title == @draft.title { return }
+  if not @is_typing { @history.record(@draft) }
+  @is_typing = true
+  var next = copy @draft
+  next.retitle(title)
+  @stored.set(next)
+}
+
+pub fn stop_typing() { @is_typing = false }
+
+pub fn take_back() {
+  @pull = none
+  @is_typing = false
+  var earlier = copy @draft, next = copy @draft
+  if not @history.undo(edit earlier) { return }
+  next.go_back_to(earlier)
+  @stored.set(next)
+}
