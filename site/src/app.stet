@@ -5,6 +5,7 @@ import widgets/toasts
 import ./bars { LaunchBar, TopBar }
 import ./editor/controls { EditorBars }
 import ./editor/editor
+import ./editor/hotkeys
 import ./help { Help }
 import ./keys
 import ./level_picker { LevelPicker }
@@ -30,7 +31,10 @@ view Page() {
     if links.follow() { @overlay = none }
   }
 
-  <main class="dark" on.keydown={if not editor.is_open { keys.press(event) }}>
+  <main
+    class="dark"
+    on.keydown={if editor.is_open { hotkeys.press(event) } else { keys.press(event) }}
+  >
     <Stage/>
     if editor.is_open {
       <EditorBars on.help={@overlay = :help}/>

@@ -27,6 +27,7 @@ const longest_frame_seconds = 0.25
 
 pub var window_size = Window.size()
 live centered = Camera(@window_size.0, @window_size.1)
+pub live is_turned = @centered.is_turned
 
 // The result card's height, and the part of the window that it shares with the family.
 var card: (Size, Span)? = none

@@ -5,7 +5,8 @@ import ../bars { Tool }
 import ../levels/edits { Addition }
 import ../rules/family { Member }
 import ./editor
-import ./wording { describe_troubles, name_of }
+import ./piece_controls { PieceControls }
+import ./wording { describe_troubles }
 
 live message = describe_troubles(editor.plan, editor.troubles, editor.chosen) else advice()
 
@@ -21,7 +22,7 @@ fn advice() -> Text {
 }
 
 pub view EditorBars(on.help) {
-  <header class="top-bar editing">
+  <header class="top-bar">
     <h1 class="sr-only">"Make a level"</h1>
     <input
       class="glass"
@@ -45,7 +46,7 @@ pub view EditorBars(on.help) {
       <Tool label="Leave" icon={icons.log_out} on.click={editor.leave()}/>
     </div>
   </header>
-  <footer class="glass bottom-bar editing">
+  <footer class="glass bottom-bar">
     <PieceControls/>
     <p id="message" role="status" class.troubled={not editor.troubles.is_empty()}>{@message}</p>
   </footer>
@@ -76,26 +77,4 @@ view AddItem(addition: Addition, children: view()) {
   >
     children()
   </menus.MenuItem>
-}
-
-view PieceControls() {
-  live pieces = editor.plan.pieces()
-
-  <div class="piece" tabindex="-1">
-    <select
-      aria-label="Piece"
-      value={@pieces.find(editor.chosen) else 0}
-      on.change={editor.choose(@pieces[value])}
-    >
-      for i, piece in @pieces key i { <option value={i}>{name_of(editor.plan, piece)}</option> }
-    </select>
-    <button
-      class="ghost icon"
-      aria-label="Remove"
-      disabled={not editor.can(:remove(editor.chosen))}
-      on.click={editor.make(:remove(editor.chosen))}
-    >
-      <Icon name={icons.trash_2}/>
-    </button>
-  </div>
 }

@@ -9,6 +9,8 @@ import ../levels/plan { Piece }
 import ../levels/trouble
 import ../play
 
+pub const size_step = 10
+
 // There's one draft, whichever tab it's edited in. Nobody sees the default.
 live stored = storage.slot(
   "draft",
