@@ -37,7 +37,13 @@ view Page() {
   >
     <Stage/>
     if editor.is_open {
-      <EditorBars on.help={@overlay = :help}/>
+      <EditorBars
+        on.help={@overlay = :help}
+        on.save={
+          @overlay = :levels
+          Window.focus("made-{value + 1}")
+        }
+      />
     } else {
       <TopBar on.browse={@overlay = :levels} on.help={@overlay = :help}/>
       if play.is_won { <Result on.browse={@overlay = :levels}/> } else { <LaunchBar/> }

@@ -1,5 +1,7 @@
 // The bars that float above and below the lagoon.
 import icons { Icon }
+import ./editor/editor
+import ./levels/made { highest_par }
 import ./picture/figure { scarf_color }
 import ./play
 import ./sound
@@ -20,9 +22,11 @@ pub view TopBar(on.browse, on.help) {
     <dl class="glass tally">
       <div>
         <dt>"Turns"</dt>
-        <dd id="turns" class.over={play.game.turns() > play.course.par()}>"{play.game.turns()}"</dd>
+        <dd id="turns" class.over={play.game.turns() > (play.course.par() else highest_par)}>
+          "{play.game.turns()}"
+        </dd>
       </div>
-      <div><dt>"Par"</dt><dd id="par">"{play.course.par()}"</dd></div>
+      if play.course.par() is some(par) { <div><dt>"Par"</dt><dd id="par">"{par}"</dd></div> }
     </dl>
     <div class="glass tools">
       <Tool
@@ -32,8 +36,12 @@ pub view TopBar(on.browse, on.help) {
         on.click={play.take_back()}
       />
       <Tool label="Restart" icon={icons.rotate_ccw} on.click={play.restart()}/>
-      <Tool label="Hint" icon={icons.lightbulb} disabled={play.is_won} on.click={play.hint()}/>
-      <Tool label="Levels" icon={icons.layout_grid} on.click={on.browse()}/>
+      if play.is_trial {
+        <Tool label="Edit" icon={icons.pencil_ruler} on.click={editor.open()}/>
+      } else {
+        <Tool label="Hint" icon={icons.lightbulb} disabled={play.is_won} on.click={play.hint()}/>
+        <Tool label="Levels" icon={icons.layout_grid} on.click={on.browse()}/>
+      }
       <Tool
         label="Sound"
         icon={if sound.is_on { icons.volume_2 } else { icons.volume_x }}

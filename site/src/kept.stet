@@ -48,6 +48,7 @@ fn restored(kept: Kept) -> Replay? {
 
 // Whatever was kept comes back, and is exactly the same game.
 pub proof fn comes_back(attempt: Attempt) {
+  require attempt.course is not :trial(_, _)
   claim if kept_of(attempt) returns kept {
     if restored(kept) returns found {
       found is some(back)
@@ -59,6 +60,10 @@ pub proof fn comes_back(attempt: Attempt) {
 }
 
 pub fn save(attempt: Attempt) {
+  // The game in progress is waiting behind a trial, which mustn't take its place.
+  claim if attempt.course is :trial(_, _) { Storage.set never called }
+
+  if attempt.course is :trial(_, _) { return }
   if Storage.set(:local, key, json.encode(kept_of(attempt))) { return }
 
   // Otherwise a reload would bring back an earlier game, as if it were this one.

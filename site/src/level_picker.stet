@@ -30,7 +30,7 @@ pub view LevelPicker(on.close) {
   action make_level() {
     skip if running
 
-    if editor.has_draft {
+    if editor.has_unsaved_draft() {
       detail = "It hasn't been saved, and there's only room for one."
       if not await dialog.confirm(
         "Replace your draft?",
@@ -133,13 +133,14 @@ view MyLevels(on.pick: Course) {
       <p class="muted">"Levels that you make or are sent go here."</p>
     }
     <div class="tiles">
-      for design, standing in my_levels.all key design {
+      for index, design in my_levels.all.keys() key design {
         <div class="made" role="group" aria-label={design.title}>
           <Tile
+            id="made-{index + 1}"
             title={design.title}
             plan={design.plan}
             par={design.par}
-            best={standing.best}
+            best={my_levels.all.get(design)?.best}
             aria-current={play.course.is_made_from(design)}
             on.click={pick(design)}
           />

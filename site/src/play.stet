@@ -5,6 +5,7 @@ import ./attempt { Attempt }
 import ./course { Course }
 import ./feedback
 import ./kept
+import ./levels/plan { Plan }
 import ./progress
 import ./rules/aim { Aim, Heading, Strength }
 import ./rules/floe { tick_seconds }
@@ -26,6 +27,12 @@ pub var aim: Aim? = none
 pub live outlook = if @aim is some(aim) { forecast(@game, aim) } else { none }
 
 pub live is_won = @game.is_gathered()
+
+// The game in progress, while a draft is being tried in its place.
+data SetAside { attempt: Attempt, history: undo.History<Attempt>, chosen: Int, aim: Aim? }
+
+var set_aside: SetAside? = none
+pub live is_trial = @course is :trial(_, _)
 
 // Time that has passed, but doesn't yet make up a whole tick.
 var spare_seconds = 0.0
@@ -53,6 +60,18 @@ pub fn open_level(course: Course) {
   } else if @is_won {
     restart()
   }
+}
+
+pub fn begin_trial(title: Str, plan: Plan) {
+  @set_aside = SetAside { attempt: @attempt, history: @history, chosen: @chosen, aim: @aim }
+  open_level(:trial(title, plan))
+}
+
+pub fn end_trial() {
+  before = @set_aside.take() else return
+  (@attempt, @history, @chosen, @aim) = (before.attempt, before.history, before.chosen, before.aim)
+  @game = @attempt.ending
+  feedback.clear()
 }
 
 pub fn restart() {

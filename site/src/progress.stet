@@ -2,6 +2,7 @@
 import storage
 import ./attempt { Attempt }
 import ./course { Course }
+import ./editor/editor
 import ./levels/level { Level }
 import ./levels/levels { levels }
 import ./my_levels
@@ -28,5 +29,6 @@ pub fn record_win(attempt: Attempt) {
   match attempt.course {
     :numbered(index) => @bests.change(it => it.record(levels[index].title, turns))
     :made(made) => my_levels.record(made.design, turns)
+    :trial(_, plan) => editor.record_win(plan, attempt.launches)
   }
 }

@@ -1,12 +1,13 @@
 // The card that's shown once the family is gathered.
 import page
+import ./editor/editor
 import ./levels/levels { levels }
 import ./picture/layout { Span }
 import ./play
 import ./stage
 import ./stars { Stars }
 import ./rules/score { stars_for }
-import ./words { describe_result }
+import ./words { describe_result, describe_trial }
 
 // In pixels.
 const gap_to_family = 6
@@ -36,10 +37,15 @@ pub view Result(on.browse) {
   <div id="card-room" class.high={stage.layout.is_card_high}>
     <section class="glass result" id="card" aria-label="Result">
       <div class="heading">
-        <Stars count={stars_for(play.game.turns(), play.course.par())}/>
+        if play.course.par() is some(par) { <Stars count={stars_for(play.game.turns(), par)}/> }
         <h2>"All together!"</h2>
       </div>
-      <p id="result">{describe_result(play.game, play.course.par())}</p>
+      <p id="result">
+        match play.course.par() {
+          some(par) => "{describe_result(play.game, par)}"
+          none => "{describe_trial(play.game, editor.par is not none)}"
+        }
+      </p>
       <div class="row">
         <button on.click={play.restart()}>"Play again"</button>
         if play.course is :numbered(index) and index + 1 < levels.size {
@@ -50,6 +56,10 @@ pub view Result(on.browse) {
             on.click={play.open_level(:numbered(index + 1))}
           >
             "Next level"
+          </button>
+        } else if play.is_trial {
+          <button class="go" id="onward" aria-describedby="result" on.click={editor.open()}>
+            "Back to editor"
           </button>
         } else {
           <button class="go" id="onward" aria-describedby="result" on.click={on.browse()}>

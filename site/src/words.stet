@@ -1,4 +1,5 @@
 // What the page says about the game.
+import ./levels/made { highest_par }
 import ./rules/forecast { Forecast }
 import ./rules/game { Game }
 
@@ -29,13 +30,22 @@ pub fn describe_swim(game: Game) -> Text? {
 }
 
 pub fn describe_result(game: Game, par: Int) -> Text {
+  "{describe_turns(game)} {verdict(game.turns(), par)}"
+}
+
+pub fn describe_trial(game: Game, has_par: Bool) -> Text {
+  if has_par { return "{describe_turns(game)} You can save this level." }
+  "{describe_turns(game)} To save it, win in {highest_par} or fewer."
+}
+
+fn describe_turns(game: Game) -> Text {
   swims = if game.swims == 0 {
     "and nobody got wet"
   } else {
     "counting {game.swims.with_noun("swim")}"
   }
 
-  "{game.turns().with_noun("turn")}, {swims}. {verdict(game.turns(), par)}"
+  "{game.turns().with_noun("turn")}, {swims}."
 }
 
 fn verdict(turns: Int, par: Int) -> Text {

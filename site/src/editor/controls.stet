@@ -3,6 +3,7 @@ import icons { Icon }
 import widgets/menus
 import ../bars { Tool }
 import ../levels/edits { Addition }
+import ../levels/made { highest_par, is_blank }
 import ../rules/family { Member }
 import ./editor
 import ./piece_controls { PieceControls }
@@ -18,10 +19,15 @@ fn advice() -> Text {
     return "This browser can't keep the draft, so a reload will lose it."
   }
 
-  "Drag floes, rocks and penguins into place."
+  if is_blank(editor.draft.title) { return "It needs a title before it can be saved." }
+  match editor.par {
+    some(par) =>
+      "You've won it in {par.with_noun("turn")}. Save it with that par, or try for fewer."
+    none => "Drag things into place. To save it, try it and win in {highest_par} turns or fewer."
+  }
 }
 
-pub view EditorBars(on.help) {
+pub view EditorBars(on.help, on.save: Int) {
   <header class="top-bar">
     <h1 class="sr-only">"Make a level"</h1>
     <input
@@ -34,6 +40,22 @@ pub view EditorBars(on.help) {
       on.input={editor.retitle(value)}
       on.blur={editor.stop_typing()}
     />
+    <div class="glass steps">
+      <button
+        class.go={not editor.can_save}
+        disabled={not editor.troubles.is_empty()}
+        on.click={editor.try_it()}
+      >
+        "Try it"
+      </button>
+      <button
+        class.go={editor.can_save}
+        disabled={not editor.can_save}
+        on.click={if editor.save() is some(index) { on.save(index) }}
+      >
+        "Save"
+      </button>
+    </div>
     <div class="glass tools">
       <Tool
         label="Undo"

@@ -4,10 +4,12 @@ import extra/undo
 import ../levels/draft { Draft }
 import ../levels/edits { Addition, Edit, allows, edited, piece_for }
 import ../levels/levels { levels }
-import ../levels/made { longest_title }
-import ../levels/plan { Piece }
+import ../levels/made { is_blank, longest_title }
+import ../levels/plan { Piece, Plan }
 import ../levels/trouble
+import ../my_levels
 import ../play
+import ../rules/aim { Aim }
 
 pub const size_step = 10
 
@@ -23,6 +25,10 @@ pub live draft = @stored.value
 pub live has_draft = @stored.found is not none
 pub live is_unkept = @stored.has_failed
 
+pub live par = @draft.par()
+pub live can_save = @par is not none and not is_blank(@draft.title)
+
+// This is false during a trial, which has the game's own screen.
 pub var is_open = false
 
 var history = undo.History<Draft>.new()
@@ -58,16 +64,49 @@ pub fn copy_open_level() {
 }
 
 pub fn open() {
+  play.end_trial()
   play.finish_turn()
   @is_open = true
   Window.focus("lagoon")
 }
 
 pub fn leave() {
-  if not @is_open { return }
+  play.end_trial()
+  close()
+}
+
+fn close() {
   @is_open = false
   @pull = none
   Window.focus("lagoon")
+}
+
+pub fn try_it() {
+  if not trouble.troubles(@draft.plan).is_empty() { return }
+  play.begin_trial(@draft.title, @draft.plan)
+  close()
+}
+
+pub fn record_win(tried: Plan, launches: [Aim]) {
+  // Another tab may have changed the draft meanwhile.
+  if tried != @draft.plan { return }
+  var next = copy @draft
+  next.record_win(launches)
+  @stored.set(next)
+}
+
+// Returns the level's place in My levels, or none if the draft isn't ready.
+pub fn save() -> Int? {
+  made = try @draft.made()
+  my_levels.add(made)
+  leave()
+  my_levels.all.keys().find(made.design)
+}
+
+pub fn has_unsaved_draft() -> Bool {
+  if @stored.found is none { return false }
+  made = @draft.made() else return true
+  my_levels.has_failed or not my_levels.all.has(made.design)
 }
 
 pub fn choose(piece: Piece) {

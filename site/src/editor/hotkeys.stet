@@ -10,6 +10,7 @@ pub type Order =
   | resize(wider: Int, higher: Int)
   | remove
   | undo
+  | try_it
 
 pub const commands: List<Command<Order>> = [
   Command { id: :nudge(-10, 0), label: "Move left", keys: "left" },
@@ -27,6 +28,7 @@ pub const commands: List<Command<Order>> = [
   Command { id: :resize(0, size_step), label: "Higher", keys: "h" },
   Command { id: :resize(0, -size_step), label: "Lower", keys: "shift+h" },
   Command { id: :undo, label: "Undo", keys: "z" },
+  Command { id: :try_it, label: "Try it", keys: "t" },
 ]
 
 var listener = Listener()
@@ -50,5 +52,6 @@ pub fn press(event: KeyEvent) {
     }
     :remove => editor.make(:remove(editor.chosen))
     :undo => editor.take_back()
+    :try_it => editor.try_it()
   }
 }
