@@ -11,7 +11,7 @@
 }
 
 body { background: #0a2a4a; }
-dialog, option, .floating-panel, .toast { background: #0c2140; }
+dialog, option, .floating-panel, [role="menu"], .toast { background: #0c2140; }
 button:not(.ghost, .plain, .go, .primary, .danger, [role="menuitem"]), .ghost:enabled:hover, .ghost[aria-expanded="true"], [role="menuitem"]:focus { background: rgb(255 255 255 / 0.14); }
 
 canvas { position: fixed; inset: 0; width: 100%; height: 100%; }
@@ -86,7 +86,7 @@ canvas { position: fixed; inset: 0; width: 100%; height: 100%; }
 .go:disabled { background: rgb(255 255 255 / 0.14); color: white; }
 
 @media (max-width: 1100px) {
-  .tools span { display: none; }
+  .tools .ghost span { display: none; }
   #message { font-size: 0.9rem; }
 }
 

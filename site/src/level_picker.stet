@@ -128,7 +128,11 @@ view MyLevels(on.pick: Course) {
 
   <section id="my-levels" tabindex="-1">
     <h3>"My levels"</h3>
-    if my_levels.has_failed { <p class="alert danger">{my_levels.failure}</p> }
+    if my_levels.has_failed {
+      <p class="alert danger">
+        "{my_levels.failure} Until you leave the page, you can still play them and copy their links."
+      </p>
+    }
     if my_levels.all.is_empty() {
       <p class="muted">"Levels that you make or are sent go here."</p>
     }

@@ -11,7 +11,7 @@ pub live all = @shelf.value.levels
 // A change that couldn't be saved still holds until the page is closed.
 pub live has_failed = @shelf.has_failed
 
-pub const failure = "This browser couldn't save My levels. Until you leave the page, you can still play them and copy their links."
+pub const failure = "This browser couldn't save My levels."
 
 pub fn add(made: Made) {
   // Opening a link again needs no save, unless the last one failed.

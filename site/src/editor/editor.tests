@@ -52,8 +52,8 @@ test "each kind of trouble has its sentence, and the chosen piece's comes first"
   tab = open_editor()
   for (x, y, sentence) in [
     (440.0, 100.0, "Mabel is off the ice."),
-    (895.0, 310.0, "Mabel overlaps a ridge. There's more trouble where it's marked in red."),
-    (760.0, 390.0, "Mabel overlaps Pip. There's more trouble where it's marked in red."),
+    (895.0, 310.0, "Mabel overlaps a ridge. More trouble is marked in red."),
+    (760.0, 390.0, "Mabel overlaps Pip. More trouble is marked in red."),
   ] {
     move_piece(tab, 440, 360, x, y)
     expect message(tab) == sentence

@@ -15,7 +15,7 @@ pub fn describe_troubles(plan: Plan, troubles: [Trouble], chosen: Piece) -> Text
   named = troubles.first_where(it => it.involves(chosen)) else try troubles.first()
   sentence = describe_trouble(plan, named)
   if troubles.size == 1 { return sentence }
-  "{sentence} There's more trouble where it's marked in red."
+  "{sentence} More trouble is marked in red."
 }
 
 fn describe_trouble(plan: Plan, trouble: Trouble) -> Text {

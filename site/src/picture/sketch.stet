@@ -2,7 +2,8 @@
 import browser
 import ../levels/plan { Piece, Plan }
 import ../levels/trouble { Trouble }
-import ../rules/geometry { xy }
+import ../rules/floe { Floe }
+import ../rules/geometry { Vector, distance, xy }
 import ../rules/lagoon { Lagoon, shore }
 import ./camera { Camera }
 import ./penguins { draw_waiting }
@@ -32,19 +33,30 @@ pub fn draw_sketch(
   pen.set_line_dash([9.0 * unit, 9.0 * unit])
   draw_mark(pen, plan, lagoon, chosen, chosen_color, "transparent", 4.0 * unit)
   pen.set_line_dash([])
+  family = List.filled_by(plan.penguins.size, i => plan.point_of(:penguin(i)))
   for i, floe in lagoon.floes {
-    point = floe.center + (camera.down() + camera.down().perpendicular()) * (0.3 * floe.radius)
-    placed(pen, point, -camera.angle(), () => {
+    placed(pen, place_for_number(floe, family), -camera.angle(), () => {
       fill_circle(pen, xy(0, 0), 14.0 * unit, "#2f8fd0")
       draw_label(pen, "{i + 1}", 18.0 * unit, "#2f8fd0")
     })
   }
 
-  family = List.filled_by(plan.penguins.size, i => (plan.point_of(:penguin(i)), i))
-  for (point, i) in family.sorted_by(((point, _)) => point.dot(camera.down())) {
+  for i in List.filled_by(family.size, i => i).sorted_by(i => family[i].dot(camera.down())) {
     member = plan.penguins[i].member
-    placed(pen, point, -camera.angle(), () => draw_waiting(pen, member, seconds + F64(i) * 1.37))
+    placed(
+      pen,
+      family[i],
+      -camera.angle(),
+      () => draw_waiting(pen, member, seconds + F64(i) * 1.37),
+    )
   }
+}
+
+// This is the place where a penguin is least likely to hide it.
+fn place_for_number(floe: Floe, family: [Vector]) -> Vector {
+  places = floe.outline.corners().map(corner => floe.point_of(corner * 0.45))
+  places.max_by(place => family.map(point => distance(point, place)).min() else 0.0)
+    else panic("an outline has corners")
 }
 
 fn draw_mark(pen: Pen, plan: Plan, lagoon: Lagoon, piece: Piece, edge: Str, fill: Str, width: F64) {
