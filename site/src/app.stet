@@ -12,13 +12,19 @@ import ./level_picker { LevelPicker }
 import ./links
 import ./my_levels
 import ./play
+import ./progress
 import ./result { Result }
+import ./rules/score { Bests }
 import ./stage { Stage }
 
 with links.Copier = links.BrowserCopier {}
 
 // No level is deleted without a yes.
 claim before my_levels.remove(_) { dialog.confirm returned true }
+
+// Making, opening or deleting a level gives no best. Only a win does.
+claim never uses Bests.record except [progress.record_win]
+claim never uses my_levels.record except [progress.record_win]
 
 type Overlay = levels | help
 
