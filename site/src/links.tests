@@ -5,7 +5,7 @@ import ./helpers {
 }
 import ./levels/level { aim }
 import ./levels/made { Design }
-import ./levels/samples { boat, overlapping, ridgeless, twin }
+import ./levels/samples { boat, largest, overlapping, ridgeless, twin }
 
 with test_tabs
 
@@ -121,4 +121,13 @@ test "two tabs that each open a link and win keep both levels and both bests" {
   for tab in tabs {
     expect listed(tab) == ["Twin Best 1, par 1", "First Slide Best 2, par 2"]
   }
+}
+
+test "the largest level opens from its link, and its hints win in its par of 20" {
+  set_time_limit(300s)
+  tab = open_game(address: link_to(largest))
+  tab.resize(568, 320)
+  expect text(tab, "#level") == largest.title and not tab.overflows_horizontally(css(".top-bar"))
+  for _ in 0..20 { follow_hint(tab) }
+  expect text(tab, "#result") == "20 turns, and nobody got wet. That's par."
 }

@@ -39,7 +39,7 @@ test "a code that's cut short, added to or changed anywhere holds no level" {
 }
 
 test "the largest level takes under 700 of a link's 2,000 characters" {
-  largest = Design {
+  longest = Design {
     title: "🐧".repeat(24),
     plan: Plan {
       sky: :night,
@@ -52,5 +52,5 @@ test "the largest level takes under 700 of a link's 2,000 characters" {
     hints: List.filled(20, aim(4, 359, 10)),
   }
 
-  expect code_of(largest).size < 700
+  expect code_of(longest).size < 700
 }

@@ -2,17 +2,17 @@
 import random
 import random { Rng }
 import ../rules/family { Member }
-import ./level { aim, plate }
+import ./level { aim, penguin, plate, rock }
 import ./levels { levels }
 import ./made { Design }
-import ./plan { Boulder, Plan, Plate, Stand, is_floe_size }
+import ./plan { Boulder, Compass, Plan, Plate, Stand, is_floe_size }
 import ./trouble { troubles }
 
 // Most are small, so that many fit.
 fn random_plate(edit rng: Rng) -> Plate {
   loop {
-    largest = if rng.chance(0.6) { 220 } else { 380 }
-    (width, height) = (rng.between(160, largest), rng.between(160, largest))
+    longest = if rng.chance(0.6) { 220 } else { 380 }
+    (width, height) = (rng.between(160, longest), rng.between(160, longest))
     if not is_floe_size(width, height) { continue }
     var ridges = [false; 8]
     share = rng.float()
@@ -100,4 +100,19 @@ pub const boat = Design {
 pub const overlapping = Design {
   ..twin,
   plan: Plan { ..twin.plan, plates: twin.plan.plates + [plate(300, 400, 200, 200)] },
+}
+
+// It's at every limit. Pip spends 19 turns sliding into her ridge, whose floe is against the shore.
+pub const largest = Design {
+  title: "🐧".repeat(24),
+  plan: Plan {
+    sky: :night,
+    plates: [plate(700, 340, 270, 240), plate(1030, 320, 340, 320, [:ne, :e, :se])]
+      + List.filled_by(6, i => plate(90 + 170 * (i / 2), 150 + 370 * (i % 2), 160, 160, Compass.all)),
+    rocks: List.filled_by(4, i => rock(60 + 100 * i, 340, 44)),
+    penguins: twin.plan.penguins
+      + [penguin(:bruno, 1, -20, -110), penguin(:otto, 1, -70, -80), penguin(:dot, 1, -60, 110)],
+  },
+  par: 20,
+  hints: List.filled(19, aim(1, 80, 1)) + twin.hints,
 }
