@@ -1,6 +1,6 @@
 # Penguins on Loose Ice
 
-A puzzle in twelve levels, drawn on a canvas. Slide the penguins one at a time until the whole family stands on one floe. Pushing off sends a floe backward, and a stop carries one along and turns it, so each launch opens some routes and closes others.
+A puzzle in twelve levels, and any that you make, drawn on a canvas. Slide the penguins one at a time until the whole family stands on one floe. Pushing off sends a floe backward, and a stop carries one along and turns it, so each launch opens some routes and closes others.
 
 It's written in Stet, whose pages are experimental, and it has only been tried in Chromium.
 
@@ -38,6 +38,8 @@ It's written in Stet, whose pages are experimental, and it has only been tried i
 - **Copy link** gives a link that holds the whole level in under 2,000 characters, and needs no server. If copying is refused, the link is shown. Opening it adds the level to My levels, and acts like picking it there.
 - A link that's damaged, breaks a limit, has an unsound layout, or whose hints don't win in its par, shows "That link isn't a level that can be played." It changes nothing.
 
+To move a piece, drag it, or choose it and use the arrow keys. A drag on open water moves the chosen piece, which helps on a small screen. The bottom bar chooses a piece, removes it, and has a floe's size and ridges. Width is from east to west, which is down the screen in a tall window.
+
 ## The rules, and how they're checked
 
 The proofs are about calls that return. They don't rule out a panic, or a turn that never ends. They also stop at the geometry, which the claims share with the code: measuring a distance, turning a spot with its floe, and telling whether a point is on a floe or inside the shore. That's only tested, and so are the numbers, such as a penguin's width and the length of a skim.
@@ -50,15 +52,26 @@ The proofs are about calls that return. They don't rule out a panic, or a turn t
 | It swims to the nearest free edge. | The swim begins where the penguin fell in. The places that are tried include the nearest point of every side of every floe, and each is judged free exactly as described below. It heads for a free one, no free one among them is nearer, and that's where it stands when the swim ends, with the ice unmoved. It goes back to its old spot instead only if none of them is free. Otherwise, it never climbs out on top of a penguin or a ridge. | That those places lie on the rim and include both ends of every free stretch, and that the spot it stands on is on the ice. Telling when the ice has stopped. |
 | The family is gathered only when all stand on the same floe. | It counts as gathered exactly when nobody is sliding or swimming and all have the same floe. Penguins that weren't launched keep their spots. The page asks to save a win only for a gathered family. | That the page does show the win, and saves it under the right level with the right turns. |
 
-A game that comes back, by Undo or by reload, is proved to be exactly the one that its launches lead to from its level's start, with every turn played out. The record that's kept of any game is proved to give back that same level, launches and game, and only launches that gather the family can be saved as a win. Which game Undo picks, when the page saves, the record's trip through the browser's storage, and that the screen ends up showing that game are only tested. For that, random sessions of launches, restarts, Undos, picks and reloads are compared with a plain model.
+A game that comes back, by Undo or by reload, is proved to be exactly the one that its launches lead to from its level's start, with every turn played out. The record that's kept of any game but a trial is proved to give back that same level, launches and game, and only launches that gather the family can be saved as a win. Which game Undo picks, when the page saves, the record's trip through the browser's storage, and that the screen ends up showing that game are only tested. For that, random sessions of launches, restarts, Undos, picks and reloads are compared with a plain model.
 
 It's proved that the places chosen for the card and the family don't overlap, and lie between the top bar and the bottom of the window, whenever there's room for both. That there is room even on the largest floe, the measuring of the bar, the card and the penguins, and that the page draws them in those places are only tested.
+
+For made levels, this is what's proved, and what's only tested:
+
+| Rule | Proved | Only tested |
+|-|-|-|
+| A level that's saved, or opened from a link, can be won in exactly its par by its hints. | A level can't be added to My levels or played from there unless its layout is sound, and its hints gather the family in exactly its par, of 20 at most. Every such level passes that check. No kind of trouble is overlooked for any piece or pair of pieces. | Whether two shapes overlap, which is compared with the referee's geometry. That Hint aims those launches. |
+| A link gives exactly the level. | A level's code reads back as that same level. | Its trip through the address, its length, and that a damaged one is refused, which goes by a checksum. |
+| Making, opening or deleting a level never loses or earns a best on another. | Adding a level, deleting it or recording its win changes no other in My levels, and adding one again keeps its best. Nothing but a win records a best, and no level is deleted without a yes. A trial is never kept as the game in progress. | That a win is recorded for the level that was played. Storage, and what two tabs do to it. |
+| The fewest turns become the par. | A draft takes a win only if it has 20 turns or fewer, and fewer than the one it has. A change of layout drops the win, and a change of title keeps it. Going back to an earlier layout brings back that one's win. | Which draft Undo goes back to, what each edit does to the layout, and when Save is enabled. |
+
+The limits on floes, rocks, penguins and titles are checked whenever a level is built, edited or read. The proofs about launches, swims and gathering cover made levels as they do the twelve.
 
 It's also proved that time passing between turns changes nothing, that a number of turns earns the stars described above, and that recording a win never loses a best result, makes one worse or changes another level's.
 
 Tests check that each level can be won in its par. A par is the shortest route that a search found, so it may be possible to beat one.
 
-A referee in site/src/levels/ watches about two thousand random launches tick by tick, and measures them with a geometry of its own. It checks each slide's path and stop, that a swimmer comes out at a free edge and passes up no nearer one, and that the turn ends within ten seconds, as it was forecast. After each turn, everyone has to be on the ice and clear of their floe's ridges and penguins, and no floe may be on a rock, the slush or another floe. It allows a penguin to overlap by 3 units, and a floe by half of one. A penguin is 34 wide.
+A referee in site/src/levels/ watches about two thousand random launches on the twelve, and a thousand on crowded random layouts, tick by tick. It measures them with a geometry of its own. It checks each slide's path and stop, that a swimmer comes out at a free edge and passes up no nearer one, and that the turn ends within ten seconds, as it was forecast. After each turn, everyone has to be on the ice and clear of their floe's ridges and penguins, and no floe may be on a rock, the slush or another floe. It allows a penguin to overlap by 3 units, and a floe by half of one. A penguin is 34 wide.
 
 Page tests play by mouse, touch and keys, and read back the words, the figures and pixels of the canvas. They check that the bars stay off the lagoon in windows down to 320 by 568, either way up, and find the family on the canvas after wins by the hints, against the shore and spread over the largest floe. They run the code for the sounds, but nobody has listened to those.
 
@@ -71,15 +84,24 @@ Page tests play by mouse, touch and keys, and read back the words, the figures a
 - A standing penguin doesn't fend off ice. If it's on the very rim, it leans out over the water, and may drift into overlapping a rock, or another floe's ridge or penguin. That's allowed, so long as it can slide away.
 - A slide looks one tick ahead. If a floe bounces off something in that tick, the penguin may stop a unit or two inside what it hits.
 - The ice moves only during a turn. Currents too run for a moment after each launch, and then wait.
+- Floes that stay pressed into each other for a third of a second, as a current can do to a crowd of them, are pried apart. A turn waits for that, until six seconds after its launch at most.
 - A browser keeps one game. Each tab plays its own, and the one that was changed last is kept.
 - A kept game fits its level only if its launches still take the same turns, and leave every penguin in the same place to within a unit.
 - If the browser can't save a game, play goes on without a notice. The game that was kept before is dropped, so that a reload never brings back an earlier one.
+- A penguin is on the ice if the point that it stands on is. A rock may overlap a rock or the slush. The middle of every piece that's moved stays in the lagoon.
+- A floe can't be removed if that would leave fewer than two penguins. Sizes change by 10, and a floe's uneven outline depends on its size.
+- A title's characters are Unicode code points, so a flag counts as two. It's blank if it has only spaces and invisible characters, and is otherwise kept just as it's typed.
+- Save leaves the editor, and shows the level in Levels without opening it. The draft stays, and counts as saved while that very level is in My levels.
+- A reload leaves the editor or a trial, and forgets the editor's Undo steps, but not the draft's win. Tabs share the one draft, and an edit in one clears Undo in the others.
+- A turn that's playing out when the editor opens counts whole. A trial's winning turn counts only once the family is gathered.
+- A level that's deleted in one tab can be finished in another, but earns no best there.
+- Anything after the # of the page's address is taken to be a link. It's cleared once it's been read.
 
 ## The code
 
 - site/src/rules/ has the rules and their claims, with no vars or views. Begin with game.stet.
-- site/src/levels/ has the levels, and site/src/picture/ has the drawing.
-- The rest of site/src/ is the page: play.stet has its state, attempt.stet what Undo goes back to, kept.stet what a reload brings back, pointer.stet and keys.stet its input, and stage.stet its frame loop. The kept game doesn't use `storage.slot`, since a slot follows other tabs.
-- design/ has the search that sets the pars. After changing a level or the physics, run `stet run design/routes.stet --release`. Best results are saved by a level's title, so a new title starts with none.
+- site/src/levels/ has the levels, and the rules for made ones: plan.stet has the limits, trouble.stet what's unsound, made.stet the check of a par, and code.stet what a link holds. site/src/picture/ has the drawing, and site/src/editor/ the editor's state and controls.
+- The rest of site/src/ is the page: play.stet has its state, attempt.stet what Undo goes back to, kept.stet what a reload brings back, my_levels.stet and links.stet the made levels, pointer.stet and keys.stet its input, and stage.stet its frame loop. The kept game doesn't use `storage.slot`, since a slot follows other tabs.
+- design/ has the search that sets the pars. After changing a level or the physics, run `stet run design/routes.stet --release`. Best results are saved by a level's title, so a new title starts with none. A change to the physics or to a floe's outline can also spoil made levels and links, which are refused if their hints no longer win.
 
-The page uses Stet's look, icons, dialog, shortcuts and undo. It leaves out toasts, since its messages change with every move of the aim and belong in one fixed line. It leaves out tooltips, since the buttons show their labels wherever there's room, and a phone can't hover.
+The page uses Stet's look, icons, dialog, menus, shortcuts, toasts and undo. Toasts are only for links and failed saves, since the game's messages change with every move of the aim and belong in one fixed line. It leaves out tabs for a floe's size and ridges, since a small window has no room for a row of them. It leaves out tooltips, since the buttons show their labels wherever there's room, and a phone can't hover.
