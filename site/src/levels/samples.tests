@@ -108,7 +108,10 @@ pub const largest = Design {
   plan: Plan {
     sky: :night,
     plates: [plate(700, 340, 270, 240), plate(1030, 320, 340, 320, [:ne, :e, :se])]
-      + List.filled_by(6, i => plate(90 + 170 * (i / 2), 150 + 370 * (i % 2), 160, 160, Compass.all)),
+      + List.filled_by(
+        6,
+        i => plate(90 + 170 * (i / 2), 150 + 370 * (i % 2), 160, 160, Compass.all),
+      ),
     rocks: List.filled_by(4, i => rock(60 + 100 * i, 340, 44)),
     penguins: twin.plan.penguins
       + [penguin(:bruno, 1, -20, -110), penguin(:otto, 1, -70, -80), penguin(:dot, 1, -60, 110)],
