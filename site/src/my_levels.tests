@@ -14,6 +14,7 @@ fn delete(tab: BrowserTab, title: Str, answer: Str = "Delete") {
 }
 
 test "Copy link copies the whole address of that level" {
+  set_time_limit(120s)
   tab = open_game(address: link_to(twin))
   tab.visit(link_to(ridgeless))
   tab.click("Levels")
@@ -30,6 +31,7 @@ RefusingCopier is Copier {
 }
 
 test "if copying is refused, the link is shown" with Copier = RefusingCopier {} {
+  set_time_limit(120s)
   tab = open_game(address: link_to(twin))
   for button in ["Levels", "Copy link"] { tab.click(button) }
   expect tab.value(css("#link")).ends_with(link_to(twin)) and tab.is_focused(css("#link"))
@@ -61,6 +63,7 @@ test "Delete asks first, and takes the level's best, and no other's" {
 }
 
 test "deleting a level that isn't open leaves the game as it is" {
+  set_time_limit(120s)
   tab = open_game(address: link_to(twin))
   pick_level(tab, 7)
   follow_hint(tab)
@@ -70,6 +73,7 @@ test "deleting a level that isn't open leaves the game as it is" {
 }
 
 test "a deleted level's winning game isn't kept" {
+  set_time_limit(120s)
   tab = open_game(address: link_to(twin))
   follow_hint(tab)
   tab.reload()

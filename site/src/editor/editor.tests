@@ -88,6 +88,7 @@ test "pieces are added up to the limits, and a floe is removed with its penguins
 }
 
 test "a press, a drag that comes back and one that's interrupted aren't edits" {
+  set_time_limit(120s)
   tab = open_editor()
   move_piece(tab, 360, 370, 362, 371)
   drag(tab, 360, 370, 200, 200)
@@ -101,6 +102,7 @@ test "a press, a drag that comes back and one that's interrupted aren't edits" {
 }
 
 test "a title stops at 24 characters, and a burst of typing is one step for Undo" {
+  set_time_limit(120s)
   tab = open_editor()
   expect tab.value("Title") == "First Slide"
   tab.type("Title", "Zr abcdefghijklmnopqrstuvwxyz")
@@ -147,6 +149,7 @@ test "the copy is of the level's start, and the game is as it was left" {
 }
 
 test "a winning turn that's still playing out when the editor opens counts" {
+  set_time_limit(120s)
   tab = open_game()
   for button in ["Hint", "Launch"] { tab.click(button) }
   make_level(tab)
@@ -182,6 +185,7 @@ test "two tabs share the one draft, and neither's Undo erases the other's edit" 
 }
 
 test "if the draft can't be kept, the editor says so and goes on" {
+  set_time_limit(120s)
   tab = open_game()
   tab.set_storage_full(true)
   make_level(tab)

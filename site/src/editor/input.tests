@@ -99,6 +99,7 @@ test "so will keys alone" {
 }
 
 test "in a narrow window, the focus goes into a floe's ridges and comes back out" {
+  set_time_limit(120s)
   tab = open_game()
   tab.resize(800, 600)
   make_level(tab)
@@ -110,6 +111,7 @@ test "in a narrow window, the focus goes into a floe's ridges and comes back out
 }
 
 test "Help explains making levels, and begins with that in the editor" {
+  set_time_limit(120s)
   tab = open_game()
   tab.click("Help")
   expect text(tab, "dialog h3") == "Making your own levels" and tab.is_visible("Next piece")

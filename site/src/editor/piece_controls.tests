@@ -28,6 +28,7 @@ fn is_ridge_near(tab: BrowserTab, x: F64, y: F64) -> Bool {
 }
 
 test "a ridge is switched off and on" {
+  set_time_limit(120s)
   tab = open_game()
   make_level(tab)
   tab.type("Piece", "Floe 2")

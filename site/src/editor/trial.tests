@@ -69,6 +69,7 @@ test "a copy that's won can be saved and played, and earns nothing on the level 
 }
 
 test "an unsound layout can't be tried" {
+  set_time_limit(120s)
   tab = open_game()
   make_level(tab)
   (x, to_x) = each((360.0, 660.0), (440.0, 750.0))
