@@ -34,6 +34,7 @@ It's written in Stet, whose pages are experimental, and it has only been tried i
 - There's one draft, and a reload keeps it. **Keep editing** in Levels returns to it, and replacing an unsaved one asks first. Leaving the editor returns to the game in progress, untouched.
 - **Try it** plays a sound layout by the usual rules, with no hint, par, stars or best. A win in 20 turns or fewer enables Save. The fewest turns become the par, and those launches become the hints. On a tie, the first win stays. After any edit but the title it must be won again, though undoing the edit brings the win back.
 - **Save** adds the level to My levels, where it plays like the twelve, but its stars aren't in the total of 36. Two made levels are the same only if title, layout and hints all match. The same one is never listed twice, and different ones never share a best or a kept game, with each other or with the twelve. If saving fails, the page says so, and the level can still be played and sent.
+- **Rename** asks for a new title for any level in My levels, with the editor's limits. Enter confirms it, and Escape or Cancel changes nothing. The level keeps its place, layout, par, hints and best, a game on it goes on in any tab, and the draft isn't changed. Copy link then gives the new title, and earlier links keep the old one. If saving fails, the page says so, and the new title holds until you leave the page.
 - **Delete** asks first, and removes the level and its best. If it was open, the first level not yet won opens.
 - **Copy link** gives a link that holds the whole level in under 2,000 characters, and needs no server. If copying is refused, the link is shown. Opening it adds the level to My levels, and acts like picking it there.
 - A link that's damaged, breaks a limit, has an unsound layout, or whose hints don't win in its par, shows "That link isn't a level that can be played." It changes nothing.
@@ -95,6 +96,8 @@ Page tests play by mouse, touch and keys, and read back the words, the figures a
 - A reload leaves the editor or a trial, and forgets the editor's Undo steps, but not the draft's win. Tabs share the one draft, and an edit in one clears Undo in the others.
 - A turn that's playing out when the editor opens counts whole. A trial's winning turn counts only once the family is gathered.
 - A level that's deleted in one tab can be finished in another, but earns no best there.
+- A title is refused if another level in My levels has that title, layout and hints, since the two would be the same level and one best would be lost. Any other title may be shared.
+- A level under its old title is another level. So after a rename, an earlier link or Save on the same draft adds it beside the renamed one, with no best, and that draft counts as unsaved.
 - Anything after the # of the page's address is taken to be a link. It's cleared once it's been read.
 
 ## The code
