@@ -2,11 +2,12 @@
 import ./levels/levels { levels }
 import ./levels/made { Design, Made, highest_par }
 import ./levels/plan { Plan }
+import ./my_levels
 import ./rules/aim { Aim }
 
 pub type LevelIndex = Int where 0 <= it < levels.size
 
-// A trial is of a draft whose layout is sound.
+// A made level is as it's filed in My levels. A trial is of a draft whose layout is sound.
 pub type Course = numbered(LevelIndex) | made(Made) | trial(title: Text, plan: Plan)
 
 pub fn Course.is_made_from(self, design: Design) -> Bool {
@@ -16,7 +17,7 @@ pub fn Course.is_made_from(self, design: Design) -> Bool {
 pub fn Course.name(self) -> Text {
   match self {
     :numbered(index) => levels[index].title
-    :made(made) => made.design.title
+    :made(made) => my_levels.title_of(made.design)
     :trial(title, _) => title
   }
 }

@@ -9,6 +9,7 @@ import ./kept
 import ./levels/levels { levels }
 import ./levels/made { Design, Made }
 import ./levels/plan { Plan, Sky }
+import ./levels/shelf { listed_as }
 import ./links
 import ./my_levels
 import ./picture/figure { scarf_color }
@@ -93,9 +94,9 @@ view MyLevels(on.pick: Course) {
   // A link that the browser wouldn't copy.
   var shown_link: Text? = none
 
-  fn pick(design: Design) {
+  fn pick(filed: Design) {
     // This fails only if the physics or the browser's storage has been changed.
-    made = Made.checked(design)
+    made = Made.checked(filed)
       else return toasts.show("That level can't be played any more.", kind: :error)
 
     on.pick(:made(made))
@@ -112,18 +113,18 @@ view MyLevels(on.pick: Course) {
     }
   }
 
-  action delete(design: Design) {
+  action delete(filed: Design) {
     skip if running
 
-    question = "Delete “{design.title}”?"
+    question = "Delete “{my_levels.title_of(filed)}”?"
     detail = "Its best result goes with it."
     if not await dialog.confirm(question, detail: detail, accept: "Delete", is_destructive: true) {
       return
     }
 
-    my_levels.remove(design)
-    kept.forget(design)
-    if play.course.is_made_from(design) { play.open_level(progress.first_level_left()) }
+    my_levels.remove(filed)
+    kept.forget(filed)
+    if play.course.is_made_from(filed) { play.open_level(progress.first_level_left()) }
   }
 
   <section id="my-levels" tabindex="-1">
@@ -137,20 +138,22 @@ view MyLevels(on.pick: Course) {
       <p class="muted">"Levels that you make or are sent go here."</p>
     }
     <div class="tiles">
-      for index, design in my_levels.all.keys() key design {
+      for index, filed in my_levels.all.keys() key filed {
+        standing = my_levels.all.get(filed) else continue
+        design = listed_as(filed, standing)
         <div class="made" role="group" aria-label={design.title}>
           <Tile
             id="made-{index + 1}"
             title={design.title}
             plan={design.plan}
             par={design.par}
-            best={my_levels.all.get(design)?.best}
-            aria-current={play.course.is_made_from(design)}
-            on.click={pick(design)}
+            best={standing.best}
+            aria-current={play.course.is_made_from(filed)}
+            on.click={pick(filed)}
           />
           <div class="actions">
             <button on.click={copy_link(design)}>"Copy link"</button>
-            <button class="ghost icon" aria-label="Delete" on.click={delete(design)}>
+            <button class="ghost icon" aria-label="Delete" on.click={delete(filed)}>
               <Icon name={icons.trash_2}/>
             </button>
           </div>

@@ -38,8 +38,7 @@ pub fn follow() -> Bool {
   }
 
   editor.leave()
-  my_levels.add(made)
-  play.open_level(:made(made))
+  play.open_level(:made(my_levels.add(made)))
   true
 }
 

@@ -1,11 +1,12 @@
 // The levels that the player has saved or been sent, which are kept in the browser.
 import storage
 import widgets/toasts
-import ./levels/made { Design, Made }
+import ./levels/made { Design, Made, Title }
 import ./levels/shelf { Shelf }
 
 live shelf = storage.slot("my_levels", Shelf {}, shows_notice: false)
 
+// A game knows its level by the key here, whose title may not be the one that's shown.
 pub live all = @shelf.value.levels
 
 // A change that couldn't be saved still holds until the page is closed.
@@ -13,20 +14,29 @@ pub live has_failed = @shelf.has_failed
 
 pub const failure = "This browser couldn't save My levels."
 
-pub fn add(made: Made) {
+pub fn title_of(filed: Design) -> Title { @all.get(filed)?.title else filed.title }
+
+pub fn lists(design: Design) -> Bool { @shelf.value.find(design) is not none }
+
+// Returns the level as it's filed, which is the one to play.
+pub fn add(made: Made) -> Made {
   // Opening a link again needs no save, unless the last one failed.
-  if @all.has(made.design) and not @has_failed { return }
-  @shelf.change(it => it.add(made))
+  if @shelf.value.find(made.design) is some(filed) and not @has_failed {
+    return made.retitled(filed.title)
+  }
+
+  added = @shelf.change(it => it.add(made))
+  report_failure()
+  added
+}
+
+pub fn remove(filed: Design) {
+  @shelf.change(it => it.remove(filed))
   report_failure()
 }
 
-pub fn remove(design: Design) {
-  @shelf.change(it => it.remove(design))
-  report_failure()
-}
-
-pub fn record(design: Design, turns: Int) {
-  @shelf.change(it => it.record(design, turns))
+pub fn record(filed: Design, turns: Int) {
+  @shelf.change(it => it.record(filed, turns))
   report_failure()
 }
 

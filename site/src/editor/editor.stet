@@ -97,16 +97,15 @@ pub fn record_win(tried: Plan, launches: [Aim]) {
 
 // Returns the level's place in My levels, or none if the draft isn't ready.
 pub fn save() -> Int? {
-  made = try @draft.made()
-  my_levels.add(made)
+  added = my_levels.add(try @draft.made())
   leave()
-  my_levels.all.keys().find(made.design)
+  my_levels.all.keys().find(added.design)
 }
 
 pub fn has_unsaved_draft() -> Bool {
   if @stored.found is none { return false }
   made = @draft.made() else return true
-  my_levels.has_failed or not my_levels.all.has(made.design)
+  my_levels.has_failed or not my_levels.lists(made.design)
 }
 
 pub fn choose(piece: Piece) {

@@ -1,0 +1,66 @@
+import random
+import ./samples { ridgeless, twin }
+
+fn checked(design: Design) -> Made { Made.checked(design) else panic("it isn't a level") }
+
+// A plain model of a level in the list, which a rename changes in place.
+data Row { design: Design, best: Int? = none }
+
+fn rows_of(shelf: Shelf) -> List<Row> {
+  shelf.levels.map((filed, standing) => Row {
+    design: listed_as(filed, standing),
+    best: standing.best,
+  })
+}
+
+test "a level under its old title is another level, and under its new one is itself" {
+  var shelf = Shelf {}
+  gift = Design { ..twin, title: "Gift" }
+  filed = shelf.add(checked(twin)).design
+  shelf.record(filed, 3)
+  shelf.rename(filed, "Gift")
+  expect shelf.add(checked(gift)).design == filed
+  again = shelf.add(checked(twin)).design
+  expect rows_of(shelf) == [Row { design: gift, best: 3 }, Row { design: twin }]
+  expect shelf.is_taken(again, "Gift") and shelf.is_taken(filed, "Twin")
+  expect not shelf.is_taken(filed, "Gift") and not shelf.is_taken(again, "1")
+}
+
+test "adding, renaming, winning and deleting match a plain list" {
+  var rng = random.new(each(0..5))
+  samples = [checked(twin), checked(ridgeless)]
+  titles: List<Title> = ["Twin", "Gift", "1", "2"]
+  var shelf = Shelf {}, rows = List<Row>()
+  for _ in 0..300 {
+    title = titles[rng.below(titles.size)]
+    if rows.is_empty() or rng.chance(0.25) {
+      made = samples[rng.below(2)].retitled(title)
+      added = shelf.add(made)
+      if not rows.any(row => row.design == made.design) { rows.push(Row { design: made.design }) }
+      expect shelf.levels.position(added.design) == rows.find_where(it => it.design == made.design)
+    } else {
+      at = rng.below(rows.size)
+      filed = shelf.levels.keys()[at]
+      match rng.below(4) {
+        0 => {
+          shelf.remove(filed)
+          _ = rows.remove(at)
+        }
+        1 => {
+          turns = rng.between(1, 9)
+          shelf.record(filed, turns)
+          rows[at].best = min(turns, rows[at].best else 9)
+        }
+        else => {
+          renamed = Design { ..rows[at].design, title }
+          is_free = renamed == rows[at].design or not rows.any(row => row.design == renamed)
+          expect shelf.is_taken(filed, title) == not is_free
+          shelf.rename(filed, title)
+          if is_free { rows[at].design = renamed }
+        }
+      }
+    }
+
+    expect rows_of(shelf) == rows
+  }
+}
