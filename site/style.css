@@ -14,6 +14,9 @@ body { background: #0a2a4a; }
 dialog, option, .floating-panel, [role="menu"], .toast { background: #0c2140; }
 button:not(.ghost, .plain, .go, .primary, .danger, [role="menuitem"]), .ghost:enabled:hover, .ghost[aria-expanded="true"], [role="menuitem"]:focus { background: rgb(255 255 255 / 0.14); }
 
+/* Delete's question quotes a title, which may be one long word. */
+.confirm { overflow-wrap: anywhere; }
+
 canvas { position: fixed; inset: 0; width: 100%; height: 100%; }
 #lagoon { touch-action: none; user-select: none; cursor: crosshair; outline: none; }
 #lagoon.grabbable { cursor: grab; }

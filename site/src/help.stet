@@ -76,6 +76,11 @@ view Making() {
       " adds it to My levels, whose stars aren't in the total. There, Copy link gives a link that"
       " holds the whole level, for a friend to open. Delete removes a level and its best."
     </li>
+    <li>
+      <strong>"Rename"</strong>
+      ", in My levels, changes just a level's title. Its best stays, and your game goes on. A link"
+      " that you've already sent keeps the old title."
+    </li>
   </ul>
   <p>"In the editor, Tab reaches every control, and these keys work too:"</p>
   <shortcuts.Sheet commands={hotkeys.commands}/>

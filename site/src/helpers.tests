@@ -115,3 +115,24 @@ pub fn move_piece(tab: BrowserTab, from_x: F64, from_y: F64, to_x: F64, to_y: F6
   drag(tab, from_x, from_y, to_x, to_y)
   tab.pointer_up()
 }
+
+// The page takes a second tap in the same place at once for a double tap, and ignores it if
+// another button has come to be there.
+pub fn tap(tab: BrowserTab, target: Str) {
+  tab.tap(target)
+  wait(600ms)
+}
+
+fn tab_to(tab: BrowserTab, target: Str) {
+  for _ in 0..30 {
+    if tab.is_focused(target) { return }
+    tab.press("tab")
+  }
+
+  panic("Tab never reaches it")
+}
+
+pub fn press_button(tab: BrowserTab, target: Str) {
+  tab_to(tab, target)
+  tab.press("enter")
+}

@@ -12,9 +12,9 @@ h3 { margin: 0.8rem 0 0.3rem; color: var(--pale); font-size: 0.75rem; letter-spa
 .making { gap: 6px; margin-top: 8px; }
 #my-levels { outline: none; }
 .made { display: grid; grid-template: 1fr auto / minmax(0, 1fr); }
-.actions { display: flex; gap: 2px; padding: 2px 6px 8px; }
-.actions .icon { flex: none; width: 34px; min-width: 0; }
-.actions button:first-child { flex: 1; min-width: 0; padding-inline: 4px; font-size: 0.85rem; white-space: nowrap; }
+.actions { display: grid; grid-template-columns: minmax(0, 1fr) 34px; gap: 4px 2px; padding: 2px 6px 8px; }
+.actions .icon { width: 34px; min-width: 0; }
+.actions button:not(.icon) { min-width: 0; padding-inline: 4px; font-size: 0.85rem; white-space: nowrap; }
 
 .chart { width: 100%; height: auto; border-radius: 10px; }
 polyline { stroke: #4fb0e8; stroke-width: 22; stroke-linecap: round; }

@@ -16,6 +16,7 @@ import ./picture/figure { scarf_color }
 import ./picture/palette { palette_of }
 import ./play
 import ./progress
+import ./rename { Rename }
 import ./rules/floe { Floe }
 import ./rules/geometry { Vector }
 import ./rules/lagoon { height, width }
@@ -152,6 +153,7 @@ view MyLevels(on.pick: Course) {
             on.click={pick(filed)}
           />
           <div class="actions">
+            <Rename id="rename-{index + 1}" filed={filed}/>
             <button on.click={copy_link(design)}>"Copy link"</button>
             <button class="ghost icon" aria-label="Delete" on.click={delete(filed)}>
               <Icon name={icons.trash_2}/>

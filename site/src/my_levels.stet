@@ -30,6 +30,13 @@ pub fn add(made: Made) -> Made {
   added
 }
 
+pub fn is_taken(filed: Design, title: Title) -> Bool { @shelf.value.is_taken(filed, title) }
+
+pub fn rename(filed: Design, title: Title) {
+  @shelf.change(it => it.rename(filed, title))
+  report_failure()
+}
+
 pub fn remove(filed: Design) {
   @shelf.change(it => it.remove(filed))
   report_failure()

@@ -1,10 +1,10 @@
 // The draft, and what the player can do to it.
 import storage
 import extra/undo
-import ../levels/draft { Draft }
+import ../levels/draft { Draft, after_typing }
 import ../levels/edits { Addition, Edit, allows, edited, piece_for }
 import ../levels/levels { levels }
-import ../levels/made { is_blank, longest_title }
+import ../levels/made { is_blank }
 import ../levels/plan { Piece, Plan }
 import ../levels/trouble
 import ../my_levels
@@ -139,15 +139,8 @@ pub fn let_go() {
 
 pub fn cancel_pull() { @pull = none }
 
-// A full title takes no more, and one that's pasted is cut short.
 pub fn retitle(typed: Str) {
-  if typed.char_count() > longest_title and @draft.title.char_count() == longest_title { return }
-  var title = ""
-  for c in typed.chars {
-    if title.char_count() == longest_title { break }
-    title.push_char(c)
-  }
-
+  title = after_typing(@draft.title, typed)
   if title == @draft.title { return }
   if not @is_typing { @history.record(@draft) }
   @is_typing = true

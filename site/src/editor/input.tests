@@ -1,6 +1,6 @@
 // The whole editor, by touch alone and by keys alone.
 import test_tabs { BrowserTab, css, wait }
-import ../helpers { follow_hint, lagoon, make_level, open_game, pick_level, settle, text, turns }
+import ../helpers { follow_hint, lagoon, make_level, open_game, pick_level, press_button, settle, tap, text, turns }
 import ../picture/camera { Camera }
 import ../rules/geometry { Vector, xy }
 
@@ -16,13 +16,6 @@ fn one_turn_into_cold_plunge(is_touch: Bool) -> BrowserTab {
 fn expect_cold_plunge_untouched(tab: BrowserTab) {
   expect text(tab, "#level") == "7. Cold Plunge" and turns(tab) == 1
   expect tab.name_of(lagoon).contains("Bruno and Mabel and Dot on floe 2")
-}
-
-// The page takes a second tap in the same place at once for a double tap, and ignores it if
-// another button has come to be there.
-fn tap(tab: BrowserTab, target: Str) {
-  tab.tap(target)
-  wait(600ms)
 }
 
 fn swipe(tab: BrowserTab, camera: Camera, from: Vector, to: Vector) {
@@ -63,20 +56,6 @@ test "on the smallest phone, either way up, touch alone will do" {
   expect turns(tab) == 0
 }
 
-fn tab_to(tab: BrowserTab, target: Str) {
-  for _ in 0..30 {
-    if tab.is_focused(target) { return }
-    tab.press("tab")
-  }
-
-  panic("Tab never reaches it")
-}
-
-fn press_button(tab: BrowserTab, target: Str) {
-  tab_to(tab, target)
-  tab.press("enter")
-}
-
 test "so will keys alone" {
   set_time_limit(120s)
   tab = one_turn_into_cold_plunge(false)
@@ -115,6 +94,7 @@ test "Help explains making levels, and begins with that in the editor" {
   tab = open_game()
   tab.click("Help")
   expect text(tab, "dialog h3") == "Making your own levels" and tab.is_visible("Next piece")
+  expect tab.has_text(css("dialog"), "Rename, in My levels, changes just a level's title.")
   tab.click("Close")
   make_level(tab)
   tab.click("Help")

@@ -1,0 +1,63 @@
+// The button that renames one of My levels, and the dialog that asks for the title.
+import browser
+import widgets/dialog
+import ./levels/draft { after_typing }
+import ./levels/made { Design, Title, longest_title }
+import ./my_levels
+
+pub view Rename(id: HtmlName, filed: Design) {
+  var is_asking = false
+
+  <button class="opener" id={id} on.click={@is_asking = true}>"Rename"</button>
+  if @is_asking {
+    <TitleDialog
+      filed={filed}
+      on.close={
+        @is_asking = false
+        // Some browsers don't give a button the focus when it's pressed.
+        Window.focus(id)
+      }
+    />
+  }
+}
+
+view TitleDialog(filed: Design, on.close) {
+  // As a plain Text, it lets the field's handler hear a title that's too long, and turn it down.
+  var typed: Text = my_levels.title_of(filed)
+  live title = Title.of(@typed)
+  live is_taken = @title is some(title) and my_levels.is_taken(filed, title)
+
+  fn confirm() {
+    my_levels.rename(filed, @title else return)
+    on.close()
+  }
+
+  <dialog.Dialog aria-label="Rename the level" on.close={on.close()}>
+    <form on.submit={confirm()}>
+      <label>
+        "Title"
+        <input
+          autofocus
+          autocomplete="off"
+          aria-describedby="title-advice"
+          value={@typed}
+          on.input={@typed = after_typing(@typed, value)}
+          on.mount={element.select()}
+        />
+      </label>
+      <small id="title-advice" role="status" class={if @is_taken { "danger" } else { "muted" }}>
+        if @is_taken {
+          "You already have this very level with that title."
+        } else if @title is none {
+          "It needs a title."
+        } else {
+          "Up to {longest_title} characters."
+        }
+      </small>
+      <footer>
+        <button type="button" on.click={on.close()}>"Cancel"</button>
+        <button class="go" disabled={@title is none or @is_taken}>"Rename"</button>
+      </footer>
+    </form>
+  </dialog.Dialog>
+}
