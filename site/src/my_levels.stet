@@ -2,7 +2,7 @@
 import storage
 import widgets/toasts
 import ./levels/made { Design, Made, Title }
-import ./levels/shelf { Shelf }
+import ./levels/shelf { Shelf, listed_as }
 
 live shelf = storage.slot("my_levels", Shelf {}, shows_notice: false)
 
@@ -14,7 +14,19 @@ pub live has_failed = @shelf.has_failed
 
 pub const failure = "This browser couldn't save My levels."
 
-pub fn title_of(filed: Design) -> Title { @all.get(filed)?.title else filed.title }
+// A level that another tab deletes can be finished here, under the title that it last had.
+var last_titles = Map<Design, Title>()
+
+task remember_titles {
+  restart on @all
+
+  for filed, standing in @all { @last_titles[filed] = title_of(filed) }
+}
+
+pub fn title_of(filed: Design) -> Title {
+  if @all.get(filed) is some(standing) { return listed_as(filed, standing).title }
+  @last_titles.get(filed) else filed.title
+}
 
 pub fn lists(design: Design) -> Bool { @shelf.value.find(design) is not none }
 

@@ -1,9 +1,10 @@
+import json
 import test_tabs { BrowserTab, css }
 import ./helpers {
   follow_hint, keep_editing, launch, link_to, listed, make_level, open_game, pick_level, pick_made,
   press_button, settle, tap, text, turns,
 }
-import ./levels/samples { boat, twin }
+import ./levels/samples { boat, ridgeless, twin }
 
 with test_tabs
 
@@ -186,4 +187,132 @@ test "so do keys alone, and none of them reaches the game" {
   expect text(tab, "#my-levels .tile") == "Rz hz w Par 1" and tab.is_focused(css("#rename-1"))
   expect turns(tab) == 1 and text(tab, "#message") == aimed
   expect tab.stored(:local, "game") == kept and tab.stored(:local, "draft") == draft
+}
+
+test "a title is refused if it would make two levels the same, and both keep their bests" {
+  set_time_limit(120s)
+  tab = open_game(address: link_to(twin))
+  follow_hint(tab)
+  for design in [ridgeless, Design { ..twin, title: "Gift" }] { tab.visit(link_to(design)) }
+  rename(tab, 2, "Twin")
+  for button in ["Levels", css("#rename-3")] { tab.click(button) }
+  expect tab.is_enabled(confirm)
+  tab.type("Title", "Twin")
+  tab.press("enter")
+  expect tab.is_visible("You already have this very level with that title.")
+  for button in ["Cancel", "Close"] { tab.click(button) }
+  expect listed(tab) == ["Twin Best 1, par 1", "Twin Par 2", "Gift Par 1"]
+}
+
+test "in the same browser, the new link is the renamed level, and the earlier one is another" {
+  set_time_limit(120s)
+  tab = open_game(address: link_to(plain_boat))
+  follow_hint(tab)
+  rename(tab, 1, "Gift")
+  tab.visit(copied_link(tab))
+  expect turns(tab) == 1 and listed(tab) == ["Gift Par 5"]
+  tab.visit(link_to(plain_boat))
+  expect text(tab, "#level") == "Boat" and turns(tab) == 0
+  follow_hint(tab)
+  tab.reload()
+  expect text(tab, "#level") == "Boat" and turns(tab) == 1
+  for _ in 0..4 { follow_hint(tab) }
+  expect listed(tab) == ["Gift Par 5", "Boat Best 5, par 5"]
+  make_level(tab)
+  expect tab.value("Title") == "Boat"
+}
+
+test "after a rename the draft is unsaved, and Save adds it beside the renamed level" {
+  set_time_limit(120s)
+  tab = with_twin()
+  rename(tab, 1, "Gift")
+  make_level(tab)
+  for button in ["Cancel", "Keep editing", "Save"] { tab.click(button) }
+  expect text(tab, "#my-levels .tile") == "Gift Par 1 | Twin Par 1"
+  expect tab.is_focused(css("#made-2"))
+  tab.click(css("#made-1"))
+  make_level(tab)
+  expect tab.value("Title") == "Gift"
+}
+
+test "a turn that's playing out goes on, and Undo still takes back a starting over" {
+  set_time_limit(120s)
+  tab = open_game(address: link_to(plain_boat))
+  follow_hint(tab)
+  for button in ["Restart", "Hint", "Launch"] { tab.click(button) }
+  rename(tab, 1, "Gift")
+  settle()
+  for expected in [1, 0, 1] {
+    expect text(tab, "#level") == "Gift" and turns(tab) == expected
+    tab.click("Undo")
+  }
+}
+
+test "a rename that can't be saved doesn't lose the game" {
+  set_time_limit(120s)
+  tab = open_game(address: link_to(plain_boat))
+  follow_hint(tab)
+  tab.set_storage_full(true)
+  rename(tab, 1, "Later")
+  tab.set_storage_full(false)
+  launches = each(0, 1)
+  for _ in 0..launches { follow_hint(tab) }
+  expect text(tab, "#level") == "Later"
+  tab.reload()
+  expect text(tab, "#level") == "Boat" and turns(tab) == 1 + launches
+}
+
+test "a game goes on, is kept and earns its best, though another tab renames its level" {
+  set_time_limit(120s)
+  first = open_game(address: link_to(plain_boat))
+  second = open_game()
+  pick_level(second, 7)
+  follow_hint(first)
+  rename(second, 1, "Gift")
+  expect text(first, "#level") == "Gift"
+  if each(true, false) { first.reload() }
+  expect text(first, "#level") == "Gift" and turns(first) == 1
+  for _ in 0..4 { follow_hint(first) }
+  expect listed(second) == ["Gift Best 5, par 5"]
+}
+
+test "of two tabs that are each about to give twins one title, only the first can" {
+  set_time_limit(120s)
+  tabs = [twin, Design { ..twin, title: "Other" }].map(it => open_game(address: link_to(it)))
+  for at, tab in tabs {
+    for button in ["Levels", css("#rename-{at + 1}")] { tab.click(button) }
+    tab.type("Title", "Gift")
+  }
+
+  for tab in tabs { tab.press("enter") }
+  expect tabs[1].is_disabled(confirm)
+  expect text(tabs[0], "#my-levels .tile") == "Gift Par 1 | Other Par 1"
+}
+
+test "if another tab deletes a renamed level, its game keeps the title, and Rename stops asking" {
+  set_time_limit(120s)
+  first = open_game(address: link_to(twin))
+  rename(first, 1, "Gift")
+  for button in ["Levels", "Rename"] { first.click(button) }
+  second = open_game()
+  for button in ["Levels", "Delete", css(".confirm button", text: "Delete")] {
+    second.click(button)
+  }
+
+  expect not first.is_visible(css("form")) and text(first, "#level") == "Gift"
+  first.click("Close")
+  expect listed(first).is_empty()
+}
+
+test "My levels and a game that were kept before there was Rename still open" {
+  set_time_limit(120s)
+  design = json.encode(plain_boat)
+  tab = open_game(address: link_to(plain_boat))
+  follow_hint(tab)
+  tab.store(:local, "my_levels", "\{\"levels\":[[{design},\{\"best\":6}]]}")
+  tab.reload()
+  expect listed(tab) == ["Boat Best 6, par 5"]
+  rename(tab, 1, "🐧".repeat(24))
+  tab.reload()
+  expect turns(tab) == 1 and listed(tab) == ["{"🐧".repeat(24)} Best 6, par 5"]
 }
