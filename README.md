@@ -64,6 +64,8 @@ For made levels, this is what's proved, and what's only tested:
 | A level that's saved, or opened from a link, can be won in exactly its par by its hints. | A level can't be added to My levels or played from there unless its layout is sound, and its hints gather the family in exactly its par, of 20 at most. Every such level passes that check. No kind of trouble is overlooked for any piece or pair of pieces. | Whether two shapes overlap, which is compared with the referee's geometry. That Hint aims those launches. |
 | A link gives exactly the level. | A level's code reads back as that same level. | Its trip through the address, its length, and that a damaged one is refused, which goes by a checksum. |
 | Making, opening or deleting a level never loses or earns a best on another. | Adding a level, deleting it or recording its win changes no other in My levels, and adding one again keeps its best. Nothing but a win records a best, and no level is deleted without a yes. A trial is never kept as the game in progress. | That a win is recorded for the level that was played. Storage, and what two tabs do to it. |
+| A renamed level has the same layout, par, hints and best. | Renaming gives the level exactly that title, unless it's taken or the level has gone, and changes no other. Every level keeps its place, layout, par, hints and best. Adding, renaming, deleting or winning a level never lists one twice. | That the title is the one that was typed, and that the list, the top bar and Copy link give it. |
+| Renaming never restarts or loses the game in progress. | It leaves every level filed under what its games know it by, and storing the title never saves over the kept game or drops it. | That the dialog does nothing more, and that the game goes on and comes back after a reload, including when another tab renames its level or storage is full. |
 | The fewest turns become the par. | A draft takes a win only if it has 20 turns or fewer, and fewer than the one it has. A change of layout drops the win, and a change of title keeps it. Going back to an earlier layout brings back that one's win. | Which draft Undo goes back to, what each edit does to the layout, and when Save is enabled. |
 
 The limits on floes, rocks, penguins and titles are checked whenever a level is built, edited or read. The proofs about launches, swims and gathering cover made levels as they do the twelve.
@@ -103,8 +105,8 @@ Page tests play by mouse, touch and keys, and read back the words, the figures a
 ## The code
 
 - site/src/rules/ has the rules and their claims, with no vars or views. Begin with game.stet.
-- site/src/levels/ has the levels, and the rules for made ones: plan.stet has the limits, trouble.stet what's unsound, made.stet the check of a par, and code.stet what a link holds. site/src/picture/ has the drawing, and site/src/editor/ the editor's state and controls.
-- The rest of site/src/ is the page: play.stet has its state, attempt.stet what Undo goes back to, kept.stet what a reload brings back, my_levels.stet and links.stet the made levels, pointer.stet and keys.stet its input, and stage.stet its frame loop. The kept game doesn't use `storage.slot`, since a slot follows other tabs.
-- design/ has the search that sets the pars. After changing a level or the physics, run `stet run design/routes.stet --release`. Best results are saved by a level's title, so a new title starts with none. A change to the physics or to a floe's outline can also spoil made levels and links, which are refused if their hints no longer win.
+- site/src/levels/ has the levels, and the rules for made ones: plan.stet has the limits, trouble.stet what's unsound, made.stet the check of a par, shelf.stet how My levels are filed and renamed, and code.stet what a link holds. site/src/picture/ has the drawing, and site/src/editor/ the editor's state and controls.
+- The rest of site/src/ is the page: play.stet has its state, attempt.stet what Undo goes back to, kept.stet what a reload brings back, my_levels.stet, rename.stet and links.stet the made levels, pointer.stet and keys.stet its input, and stage.stet its frame loop. The kept game doesn't use `storage.slot`, since a slot follows other tabs.
+- design/ has the search that sets the pars. After changing a level or the physics, run `stet run design/routes.stet --release`. The twelve's best results are saved by title, so a new title starts with none. A change to the physics or to a floe's outline can also spoil made levels and links, which are refused if their hints no longer win.
 
 The page uses Stet's look, icons, dialog, menus, shortcuts, toasts and undo. Toasts are only for links and failed saves, since the game's messages change with every move of the aim and belong in one fixed line. It leaves out tabs for a floe's size and ridges, since a small window has no room for a row of them. It leaves out tooltips, since the buttons show their labels wherever there's room, and a phone can't hover.

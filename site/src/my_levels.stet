@@ -1,6 +1,7 @@
 // The levels that the player has saved or been sent, which are kept in the browser.
 import storage
 import widgets/toasts
+import ./kept
 import ./levels/made { Design, Made, Title }
 import ./levels/shelf { Shelf, listed_as }
 
@@ -20,7 +21,7 @@ var last_titles = Map<Design, Title>()
 task remember_titles {
   restart on @all
 
-  for filed, standing in @all { @last_titles[filed] = title_of(filed) }
+  for filed, _ in @all { @last_titles[filed] = title_of(filed) }
 }
 
 pub fn title_of(filed: Design) -> Title {
@@ -45,6 +46,10 @@ pub fn add(made: Made) -> Made {
 pub fn is_taken(filed: Design, title: Title) -> Bool { @shelf.value.is_taken(filed, title) }
 
 pub fn rename(filed: Design, title: Title) {
+  // Renaming never loses the game in progress, or restarts it, which would save it.
+  claim never uses kept.save
+  claim never uses kept.forget
+
   @shelf.change(it => it.rename(filed, title))
   report_failure()
 }

@@ -1,6 +1,8 @@
 // The whole editor, by touch alone and by keys alone.
 import test_tabs { BrowserTab, css, wait }
-import ../helpers { follow_hint, lagoon, make_level, open_game, pick_level, press_button, settle, tap, text, turns }
+import ../helpers {
+  follow_hint, lagoon, make_level, open_game, pick_level, press_button, settle, tap, text, turns,
+}
 import ../picture/camera { Camera }
 import ../rules/geometry { Vector, xy }
 
