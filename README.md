@@ -48,24 +48,24 @@ The proofs are about calls that return. They don't rule out a panic, or a turn t
 | Rule | Proved | Only tested |
 |-|-|-|
 | Every launch gives the floe an equal and opposite push. | The penguin's floe loses exactly the momentum that the penguin is given, by a push where it stood, and no other floe changes. The slide starts there, and until it stops, its velocity is that momentum over the penguin's mass. | That this momentum matches the aim, which is tried for every penguin and every aim. How a floe that's been pushed moves and turns. |
-| A penguin slides until a ridge or another penguin stops it. | Each step of a slide goes straight on, unless it runs into one of the ridges or penguins, and none of them is overlooked. After a hit, the penguin stands where it stopped, or falls in if there's no ice there. The floe that's hit gains all of the slide's momentum, and no other gains any. Without a hit, a slide ends only over water, exactly when the skim runs out or reaches a rock or the slush. When two floes bump, one gains what the other loses. | Whether it runs into a given ridge or penguin, whose floe may be moving. That the ice moves between steps. |
+| A penguin slides until a ridge or another penguin stops it. | Each step of a slide goes straight on, unless it runs into one of the ridges or penguins, and none of them is overlooked. After a hit, the penguin stands where it stopped, or falls in if there's no ice there. The hit gives all of the slide's momentum to the floe that's hit, and none to any other. Without a hit, a slide ends only over water, exactly when the skim runs out or reaches a rock or the slush. When two floes bump, one gains what the other loses. | Whether it runs into a given ridge or penguin, whose floe may be moving. That the ice keeps the pushes from hits and bumps, and moves by them. |
 | A penguin that falls in costs exactly one extra turn. | A whole turn costs one if the slide ends on the ice, and two if it ends in the water. Nothing else costs any. | The count that the page shows. |
-| It swims to the nearest free edge. | The swim begins where the penguin fell in. The places that are tried include the nearest point of every side of every floe, and each is judged free exactly as described below. It heads for a free one, no free one among them is nearer, and that's where it stands when the swim ends, with the ice unmoved. It goes back to its old spot instead only if none of them is free. Otherwise, it never climbs out on top of a penguin or a ridge. | That those places lie on the rim and include both ends of every free stretch, and that the spot it stands on is on the ice. Telling when the ice has stopped. |
+| It swims to the nearest free edge. | The swim begins where the penguin fell in. The game tries a list of places, including the nearest point of every side of every floe, and judges each one free exactly as described below. The penguin climbs out at the nearest free one, clear of every penguin and ridge, and the ice stays still while it swims. It goes back to its old spot only if none is free. | That those places lie on the rim and include both ends of every free stretch, and that the spot it stands on is on the ice. Telling when the ice has stopped. |
 | The family is gathered only when all stand on the same floe. | It counts as gathered exactly when nobody is sliding or swimming and all have the same floe. Penguins that weren't launched keep their spots. The page asks to save a win only for a gathered family. | That the page does show the win, and saves it under the right level with the right turns. |
 
-A game that comes back, by Undo or by reload, is proved to be exactly the one that its launches lead to from its level's start, with every turn played out. The record that's kept of any game but a trial is proved to give back that same level, launches and game, and only launches that gather the family can be saved as a win. Which game Undo picks, when the page saves, the record's trip through the browser's storage, and that the screen ends up showing that game are only tested. For that, random sessions of launches, restarts, Undos, picks and reloads are compared with a plain model.
+A game that comes back, by Undo or by reload, is proved to be exactly the one that its launches lead to from its level's start, with every turn played out. What the page writes down for a reload is proved to read back as that same level and game. The rest is only tested: which game Undo picks, when the page saves, the browser's storage, and what the screen shows. For that, random sessions of launches, restarts, Undos, picks and reloads are compared with a plain model.
 
 It's proved that the places chosen for the card and the family don't overlap, and lie between the top bar and the bottom of the window, whenever there's room for both. That there is room even on the largest floe, the measuring of the bar, the card and the penguins, and that the page draws them in those places are only tested.
 
-For made levels, this is what's proved, and what's only tested:
+For made levels, the proofs cover each change to My levels or the draft, taken by itself. It's only tested that a button makes that change and no other, to the right level, and that it's stored, with one tab or two. REVIEWS.md has a case where two tabs give a best to the wrong level.
 
 | Rule | Proved | Only tested |
 |-|-|-|
-| A level that's saved, or opened from a link, can be won in exactly its par by its hints. | A level can't be added to My levels or played from there unless its layout is sound, and its hints gather the family in exactly its par, of 20 at most. Every such level passes that check. No kind of trouble is overlooked for any piece or pair of pieces. | Whether two shapes overlap, which is compared with the referee's geometry. That Hint aims those launches. |
-| A link gives exactly the level. | A level's code reads back as that same level. | Its trip through the address, its length, and that a damaged one is refused, which goes by a checksum. |
-| Making, opening or deleting a level never loses or earns a best on another. | Adding a level, deleting it or recording its win changes no other in My levels, and adding one again keeps its best. Nothing but a win records a best, and no level is deleted without a yes. A trial is never kept as the game in progress. | That a win is recorded for the level that was played. Storage, and what two tabs do to it. |
+| A level that's saved, or opened from a link, can be won in exactly its par by its hints. | A level can't be added to My levels or played from there unless its layout is sound, and its hints gather the family in exactly its par, of 20 at most. No level that meets those conditions fails the check, and the check skips no piece or pair of pieces. | Whether two shapes overlap, which is compared with the referee's geometry. That Hint aims those launches. |
+| A link gives exactly the level. | The text that a link holds reads back as that same level. | Its trip through the address, its length, and that a damaged one is refused, which goes by a checksum. |
+| Making, opening or deleting a level never loses or earns a best on another. | Adding a level, deleting it or recording its win changes no other in My levels, and adding one again keeps its best. A new level starts with no best. Delete goes ahead only after a yes. Trying a draft never saves it as the game in progress. | That nothing but a win records a best, and nothing but Delete removes a level. |
 | A renamed level has the same layout, par, hints and best. | Renaming gives the level exactly that title, unless it's taken or the level has gone, and changes no other. Every level keeps its place, layout, par, hints and best. Adding, renaming, deleting or winning a level never lists one twice. | That the title is the one that was typed, and that the list, the top bar and Copy link give it. |
-| Renaming never restarts or loses the game in progress. | It leaves every level filed under what its games know it by, and storing the title never saves over the kept game or drops it. | That the dialog does nothing more, and that the game goes on and comes back after a reload, including when another tab renames its level or storage is full. |
+| Renaming never restarts or loses the game in progress. | Only that a game still finds its level in My levels after a rename. | That the game goes on with its turns and Undo, and comes back after a reload, even if another tab renames its level or the new title can't be saved. |
 | The fewest turns become the par. | A draft takes a win only if it has 20 turns or fewer, and fewer than the one it has. A change of layout drops the win, and a change of title keeps it. Going back to an earlier layout brings back that one's win. | Which draft Undo goes back to, what each edit does to the layout, and when Save is enabled. |
 
 The limits on floes, rocks, penguins and titles are checked whenever a level is built, edited or read. The proofs about launches, swims and gathering cover made levels as they do the twelve.
