@@ -48,3 +48,44 @@ Each of these was seen. README.md gives 2, 3 and 4 as rules.
 ### What's called proved
 
 `stet prove` still passed, in a scratch copy, with all of these slips put in: a rename that records a best of 1, deletes a level without asking and erases the kept game, and a hit whose push on the floe is thrown away. README.md called each of those ruled out by proof, and the next commit corrects it.
+
+## 2027-01-08, a second look, at 9680b31
+
+This looked where the review above didn't. There are three more bugs, all small. None loses a saved level, a best or a game. The code hasn't changed, so the bugs and questions above stand.
+
+### What was tried
+
+- **A search for bad launches on the twelve,** in place of random ones. About eight million launches, steered toward overlaps, found bug 1. No floe ended a tenth of a unit inside anything, and from the most crowded positions every penguin could slide away.
+- **The pars.** A wider search beat only Slow Boat's. See question 4.
+- **The editor.** 45,000 random edits, with the referee watching a launch on each of the 1,533 sound layouts. Drags that end on a bar or outside the window, Caps Lock, the browser's own shortcuts, and a trial in one tab with an edit in another.
+- **The built page, in Chromium.** About 4,800 random clicks, drags, keys, links, resizes and reloads, with no panic. Storage that's blocked altogether, no clipboard, Back and Forward, a page that comes back from the browser's cache, and links with a query or an escaped `=`. The bars in 28 windows, and with larger text.
+- **Sizes.** With 500 of the largest level, Levels opens in two seconds and a rename takes one.
+
+### Bugs, worst first
+
+A launch is written as penguin, heading and strength.
+
+**1. Two penguins can end a turn on the same spot of one floe, in the twelve.** It may be akin to bug 3 above, which was seen only on a made layout, and with a ridge. It took a search to find.
+- Input: in Slow Boat, Otto 59, 10; Pip 195, 10; Otto 116, 9; Otto 106, 7; Bruno 344, 10; Dot 269, 10; Mabel 119, 2; Dot 254, 5; Mabel 107, 1; and Pip 221, 3.
+- Right: README.md says that after each turn everyone is clear of their own floe's penguins, to within 3 units. It allows more only between different floes, as Pip and Dot are before the last launch.
+- Seen: Pip crosses to floe 1, and stands at (583, 228) with Dot at (587, 227). They overlap by 30 of their 34 units, and the page draws one over the other.
+- Also: in Chicks First, Pip 61, 1; Dot 289, 2; Bruno 222, 10; Bruno 113, 10; Otto 351, 9; Dot 289, 1; Mabel 267, 5; Dot 329, 2; Dot 30, 1; Dot 246, 1; and Bruno 130, 10 leave Bruno 30 units inside Mabel, on floe 2.
+
+**2. In the editor, Ctrl+Z after a move takes back the title, and leaves the move.**
+- Input: Make a level from First Slide. Select the title, and type "My maze". Drag floe 1 a little, and press Ctrl+Z.
+- Right: the move is undone, or nothing happens, since Help gives only Z. The player had left the title, and was working on the lagoon.
+- Seen: the floe stays where it was dragged, the title goes back to "First Slide", and the focus jumps to it. The draft is kept that way. Undo brings "My maze" back, but not after a reload. It's one way to save a level as "First Slide" by mistake, which is the Rename ticket's complaint.
+
+**3. A trial's card can give the wrong reason that a win can't be saved.**
+- Input: in tab A, Make a level from First Slide, and Try it. In tab B, Keep editing, and press the left arrow. In tab A, launch Mabel so that she wins.
+- Right: the win doesn't count, as the draft has changed. The card should say that, or give no reason.
+- Seen: "1 turn, and nobody got wet. To save it, win in 20 or fewer."
+
+### For the owner to decide
+
+Each of these was seen.
+
+1. **Should the arrow keys move a piece that was chosen in the bottom bar?** README.md says to "choose it and use the arrow keys". After Floe 2 is picked from the bar's list, the list keeps the focus, so the right arrow chooses Mabel and moves nothing. Z does nothing there either.
+2. **Should the bars allow for large text?** With the browser's text at 24 pixels in place of 16, at 360 by 640, the bottom bar covers Dot at the start of Slow Boat. On a touch screen, Help and the editor's Remove are also all but off the right edge. At 20 pixels Dot is clear.
+3. **Should the notice that a best wasn't saved keep off the card?** Win First Slide with storage full. "Your changes couldn't be saved on this device." covers both Play again and Next level until it's dismissed, at 1200 by 900 and at 320 by 568. After that, the next win isn't saved either, and there's no notice.
+4. **Should Slow Boat's par be 4?** Otto 52, 10; Pip 187, 6; Bruno 339, 10; and Dot 247, 10 win it, and the card says "You beat the par of 5!" README.md allows that.
