@@ -30,7 +30,7 @@ It's written in Stet, whose pages are experimental, and it has only been tried i
 - You can add, move and remove floes, rocks and penguins, resize a floe, switch the ridge on each of its eight sides, and type a title. A floe moves or goes with its penguins.
 - A level has 2 to 8 floes, up to 4 rocks, 2 to 5 different family members, and a title of 1 to 24 characters that isn't blank. A floe is 160 to 380 wide and 160 to 360 high, and neither is over 1.5 times the other. The editor stops at these limits.
 - A layout is unsound if a floe overlaps a floe, a rock or the slush, a penguin is off the ice or overlaps a ridge or penguin, or the family is already together. The editor marks and names the trouble.
-- **Undo** takes back each edit, or whole drag.
+- **Undo** takes back each edit, or whole drag. So does Ctrl+Z, or Cmd+Z on a Mac, anywhere in the editor but the title field. Behind a dialog it does nothing. The browser's own undo and redo change the title only while it has the focus, which a drag takes away.
 - There's one draft, and a reload keeps it. **Keep editing** in Levels returns to it, and replacing an unsaved one asks first. Leaving the editor returns to the game in progress, untouched.
 - **Try it** plays a sound layout by the usual rules, with no hint, par, stars or best. A win in 20 turns or fewer enables Save. The fewest turns become the par, and those launches become the hints. On a tie, the first win stays. After any edit but the title it must be won again, though undoing the edit brings the win back.
 - **Save** adds the level to My levels, where it plays like the twelve, but its stars aren't in the total of 36. Two made levels are the same only if title, layout and hints all match. The same one is never listed twice, and different ones never share a best or a kept game, with each other or with the twelve. If saving fails, the page says so, and the level can still be played and sent.

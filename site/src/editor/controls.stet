@@ -27,6 +27,12 @@ fn advice() -> Text {
   }
 }
 
+// The browser's own undo and redo go to the field that was last typed in, even behind a dialog.
+fn refuse_stray_undo(event: TextEvent) {
+  is_undo = event.input_type is "historyUndo" | "historyRedo"
+  if is_undo and Window.find("#title:focus", "").is_empty() { event.prevent_default() }
+}
+
 pub view EditorBars(on.help, on.save: Int) {
   <header class="top-bar">
     <h1 class="sr-only">"Make a level"</h1>
@@ -37,6 +43,7 @@ pub view EditorBars(on.help, on.save: Int) {
       placeholder="Title"
       autocomplete="off"
       value={@title}
+      on.beforeinput={refuse_stray_undo(event)}
       on.input={editor.retitle(value)}
       on.blur={editor.stop_typing()}
     />

@@ -38,6 +38,9 @@ pub fn release(event: PointerEvent) {
   if @drag?.pointer_id != event.id { return }
   @drag = none
   editor.let_go()
+
+  // Unlike a mouse, a finger that drags would leave the keys in the title field.
+  Window.focus("lagoon")
 }
 
 pub fn cancel() {

@@ -28,6 +28,7 @@ pub const commands: List<Command<Order>> = [
   Command { id: :resize(0, size_step), label: "Higher", keys: "h" },
   Command { id: :resize(0, -size_step), label: "Lower", keys: "shift+h" },
   Command { id: :undo, label: "Undo", keys: "z" },
+  Command { id: :undo, label: "Undo", keys: "mod+z" },
   Command { id: :try_it, label: "Try it", keys: "t" },
 ]
 

@@ -101,6 +101,7 @@ test "Help explains making levels, and begins with that in the editor" {
   make_level(tab)
   tab.click("Help")
   expect text(tab, "dialog h3") == "Making your own levels | Playing"
+  expect text(tab, "dl.shortcuts").contains("Undo Ctrl Z")
 }
 
 test "random clicks in the editor break nothing" {
