@@ -126,6 +126,24 @@ test "a penguin on the rim can still leave when another floe's ridge has drifted
   expect escapes > 0
 }
 
+test "in Slow Boat, a slide that stops inside Dot ends in a swim" {
+  var game = after_fair_turns("Slow Boat", [
+    (1, 59, 10), (2, 195, 10), (1, 116, 9), (1, 106, 7), (3, 344, 10), (4, 269, 10), (0, 119, 2),
+    (4, 254, 5), (0, 107, 1),
+  ])
+  expect game.turns() == 13 and play_fair_turn(edit game, level.aim(2, 221, 3))
+  expect game.turns() == 15 and room_around(game, 2) >= 0.0
+}
+
+test "and so does one that stops inside Mabel in Chicks First" {
+  var game = after_fair_turns("Chicks First", [
+    (1, 61, 1), (4, 289, 2), (0, 222, 10), (0, 113, 10), (3, 351, 9), (4, 289, 1), (2, 267, 5),
+    (4, 329, 2), (4, 30, 1), (4, 246, 1),
+  ])
+  expect game.turns() == 17 and play_fair_turn(edit game, level.aim(0, 130, 10))
+  expect game.turns() == 19 and room_around(game, 0) >= 0.0
+}
+
 // Kept games and best results were played on these very floes, so a change here loses them.
 test "the twelve start just as they always have, to the last digit" {
   var digits = ""
