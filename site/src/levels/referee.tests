@@ -6,7 +6,7 @@ import ../rules/geometry { Vector, xy }
 import ./chart { Chart, Line, chart_for, gap_to_slush, standing_point }
 
 // A slide looks one tick ahead, and can't foresee that a floe will bounce off something in that
-// tick. So a penguin may graze a ridge or another penguin, by less than this.
+// tick. So a penguin may graze a ridge or another penguin by this much, and still stand there.
 const graze = 3.0
 
 // In one tick, nothing closes on anything else by more than this.
@@ -52,7 +52,9 @@ fn watch_slide(edit game: Game, aim: Aim) -> Int {
     if game.tick() is some(:stopped(stop)) and stop.hit is some(hit) {
       expect (stop.point - point).length() < rounding
       expect chart.plates[hit.floe].room_at(point) < longest_step
-      expect stop.perch?.floe == chart.plates.find_where(plate => plate.gap_to(point) <= 0.0)
+      under = chart.plates.find_where(plate => plate.gap_to(point) <= 0.0)
+      has_room = under is some(floe) and chart.plates[floe].room_at(point) >= -graze
+      expect stop.perch?.floe == (if has_room { under } else { none })
       expect (game.point_of(game.mover) - point).length() < longest_step
       return tick
     }

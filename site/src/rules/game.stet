@@ -72,6 +72,16 @@ spec fn has_room(floes: [Floe], family: [Penguin], swimmer: Int, perch: Perch) -
   }) and penguin_fits(floes, [], point)
 }
 
+// To within 3 units, that is. A penguin is 34 wide, and a ridge is 16.
+spec fn is_clear_on_its_floe(floes: [Floe], family: [Penguin], mover: Int, perch: Perch) -> Bool {
+  Perch { floe, spot } = perch
+  0 <= floe < floes.size
+    and (every ridge in floes[floe].ridges { not (ridge.distance_to(spot) < 22.0) })
+    and every i, other in family {
+      i == mover or other.perch.floe != floe or not (distance(other.perch.spot, spot) < 31.0)
+    }
+}
+
 pub fn Game.new(take lagoon: Lagoon, take penguins: List<Penguin>) -> Game {
   Game { lagoon, penguins }
 }
@@ -216,6 +226,13 @@ pub fn Game.tick(edit self) -> Event? {
       else => @motion is :standing and identical(@penguins[@mover].perch, goal.perch)
     }
     else => @motion is not :swimming(_, _) and @motion is not :climbing(_, _)
+  }
+
+  // Nobody takes a new spot inside a ridge or penguin of that floe, whether by a slide or a swim.
+  claim every i, penguin in @penguins {
+    identical(penguin.perch, (old @penguins)[i].perch)
+      or is_clear_on_its_floe(old @lagoon.floes, old @penguins, i, penguin.perch)
+      or has_room(old @lagoon.floes, old @penguins, i, penguin.perch)
   }
 
   // However the ice moves, the rest of the family keeps its footing.
