@@ -48,7 +48,8 @@ The proofs are about calls that return. They don't rule out a panic, or a turn t
 | Rule | Proved | Only tested |
 |-|-|-|
 | Every launch gives the floe an equal and opposite push. | The penguin's floe loses exactly the momentum that the penguin is given, by a push where it stood, and no other floe changes. The slide starts there, and until it stops, its velocity is that momentum over the penguin's mass. | That this momentum matches the aim, which is tried for every penguin and every aim. How a floe that's been pushed moves and turns. |
-| A penguin slides until a ridge or another penguin stops it. | Each step of a slide goes straight on, unless it runs into one of the ridges or penguins, and none of them is overlooked. After a hit, the penguin stands where it stopped, or falls in if there's no ice there. The hit gives all of the slide's momentum to the floe that's hit, and none to any other. Without a hit, a slide ends only over water, exactly when the skim runs out or reaches a rock or the slush. When two floes bump, one gains what the other loses. | Whether it runs into a given ridge or penguin, whose floe may be moving. That the ice keeps the pushes from hits and bumps, and moves by them. |
+| A penguin slides until a ridge or another penguin stops it. | Each step of a slide goes straight on, unless it runs into one of the ridges or penguins, and none of them is overlooked. After a hit, the penguin stands where it stopped, or falls in if there's no ice or no room there. The hit gives all of the slide's momentum to the floe that's hit, and none to any other. Without a hit, a slide ends only over water, exactly when the skim runs out or reaches a rock or the slush. When two floes bump, one gains what the other loses. | Whether it runs into a given ridge or penguin, whose floe may be moving. That it has room whenever it's 3 units or less inside them. That the ice keeps the pushes from hits and bumps, and moves by them. |
+| After each turn, everyone is clear of their own floe's penguins and ridges, to within 3 units. | Whenever a penguin takes a new spot, after a slide or a swim, it's that clear of them. | That they stay as far apart while their floe moves and turns. |
 | A penguin that falls in costs exactly one extra turn. | A whole turn costs one if the slide ends on the ice, and two if it ends in the water. Nothing else costs any. | The count that the page shows. |
 | It swims to the nearest free edge. | The swim begins where the penguin fell in. The game tries a list of places, including the nearest point of every side of every floe, and judges each one free exactly as described below. The penguin climbs out at the nearest free one, clear of every penguin and ridge, and the ice stays still while it swims. It goes back to its old spot only if none is free. | That those places lie on the rim and include both ends of every free stretch, and that the spot it stands on is on the ice. Telling when the ice has stopped. |
 | The family is gathered only when all stand on the same floe. | It counts as gathered exactly when nobody is sliding or swimming and all have the same floe. Penguins that weren't launched keep their spots. The page asks to save a win only for a gathered family. | That the page does show the win, and saves it under the right level with the right turns. |
@@ -74,7 +75,7 @@ It's also proved that time passing between turns changes nothing, that a number 
 
 Tests check that each level can be won in its par. A par is the shortest route that a search found, so it may be possible to beat one.
 
-A referee in site/src/levels/ watches about two thousand random launches on the twelve, and a thousand on crowded random layouts, tick by tick. It measures them with a geometry of its own. It checks each slide's path and stop, that a swimmer comes out at a free edge and passes up no nearer one, and that the turn ends within ten seconds, as it was forecast. After each turn, everyone has to be on the ice and clear of their floe's ridges and penguins, and no floe may be on a rock, the slush or another floe. It allows a penguin to overlap by 3 units, and a floe by half of one. A penguin is 34 wide.
+A referee in site/src/levels/ watches about two thousand random launches on the twelve, a thousand on crowded random layouts, and three thousand from huddles where two floes meet, tick by tick. It measures them with a geometry of its own. It checks each slide's path and stop, that a swimmer comes out at a free edge and passes up no nearer one, and that the turn ends within ten seconds, as it was forecast. After each turn, everyone has to be on the ice and clear of their floe's ridges and penguins, and no floe may be on a rock, the slush or another floe. It allows a penguin to overlap by 3 units, and a floe by half of one. A penguin is 34 wide.
 
 Page tests play by mouse, touch and keys, and read back the words, the figures and pixels of the canvas. They check that the bars stay off the lagoon in windows down to 320 by 568, either way up, and find the family on the canvas after wins by the hints, against the shore and spread over the largest floe. They run the code for the sounds, but nobody has listened to those.
 
@@ -86,6 +87,7 @@ Page tests play by mouse, touch and keys, and read back the words, the figures a
 - A swimmer waits for the ice to stop before it picks an edge. If none at all is free, it goes back to where it stood.
 - A standing penguin doesn't fend off ice. If it's on the very rim, it leans out over the water, and may drift into overlapping a rock, or another floe's ridge or penguin. That's allowed, so long as it can slide away.
 - A slide looks one tick ahead. If a floe bounces off something in that tick, the penguin may stop a unit or two inside what it hits.
+- If a slide stops more than 3 units inside a penguin or ridge of the floe under it, the penguin falls in there, and swims as usual. The hit still pushes the ice, and the preview shows the fall.
 - The ice moves only during a turn. Currents too run for a moment after each launch, and then wait.
 - Floes that stay pressed into each other for a third of a second, as a current can do to a crowd of them, are pried apart. A turn waits for that, until six seconds after its launch at most.
 - A browser keeps one game. Each tab plays its own, and the one that was changed last is kept.

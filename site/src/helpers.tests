@@ -40,14 +40,19 @@ pub fn slide(tab: BrowserTab, from_x: F64, from_y: F64, to_x: F64, to_y: F64) {
   settle()
 }
 
-// Makes an exact launch by dragging, and doesn't wait for it. `game` is what the page shows, and
-// becomes what it should show once the turn is over.
-pub fn launch(tab: BrowserTab, edit game: Game, aim: Aim) {
+// Takes an exact aim by dragging, and doesn't let go. `game` is what the page shows.
+pub fn take_aim(tab: BrowserTab, game: Game, aim: Aim) {
   from = game.point_of(aim.penguin)
   chest = from - xy(0, 16)
   var to = from
   while distance(chest, to) < 39.0 + 22.0 * F64(aim.strength) { to += aim.direction() }
   drag(tab, chest.x, chest.y, to.x, to.y)
+}
+
+// Makes that launch, and doesn't wait for it. `game` becomes what the page should show once the
+// turn is over.
+pub fn launch(tab: BrowserTab, edit game: Game, aim: Aim) {
+  take_aim(tab, game, aim)
   tab.pointer_up()
   game = (forecast(game, aim) else panic("the game is won")).after
 }

@@ -1,7 +1,10 @@
 import test_tabs { css, wait }
 import ./helpers {
-  drag, is_mabel_at, is_snow_at, lagoon, message, open_game, pick_level, point_at, settle, turns,
+  drag, is_mabel_at, is_snow_at, lagoon, launch, message, open_game, pick_level, point_at, settle,
+  take_aim, turns,
 }
+import ./levels/level { aim }
+import ./levels/levels { levels }
 import ./rules/geometry { direction }
 
 with test_tabs
@@ -150,4 +153,25 @@ test "Undo and Restart each put back the ice and the turns, even during a swim" 
   wait(1s)
   expect turns(tab) == 0 and is_mabel_at(tab, 440, 370)
   expect tab.is_disabled("Undo") == (button == "Undo")
+}
+
+test "the preview shows a fall where there's no room to stand, and it costs the extra turn" {
+  set_time_limit(120s)
+  tab = open_game()
+  pick_level(tab, 8)
+  var game = levels[7].start()
+  for next in [
+    aim(1, 59, 10), aim(2, 195, 10), aim(1, 116, 9), aim(1, 106, 7), aim(3, 344, 10),
+    aim(4, 269, 10), aim(0, 119, 2), aim(4, 254, 5), aim(0, 107, 1),
+  ] {
+    launch(tab, edit game, next)
+    settle()
+  }
+
+  expect turns(tab) == 13
+  take_aim(tab, game, aim(2, 221, 3))
+  expect message(tab) == "Strength 3: Pip will fall in, which costs an extra turn."
+  tab.pointer_up()
+  settle()
+  expect turns(tab) == 15
 }

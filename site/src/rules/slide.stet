@@ -10,6 +10,9 @@ pub const ridge_half_width = 8.0
 // A penguin skims over water for this long, so a faster one clears a wider gap.
 pub const skim_ticks = 32
 
+// A penguin can stand this far inside a ridge or another penguin, and no further.
+const deepest_graze = 3.0
+
 pub data Slide { point: Vector, velocity: Vector, momentum: Momentum, ticks_over_water: Size = 0 }
 
 pub type Obstacle = ridge | penguin
@@ -47,13 +50,16 @@ pub fn Slide.advance(edit self, lagoon: Lagoon, others: [Perch]) -> Stop? {
       }
   }
 
-  // It stands up just where it stopped, on ice that's under it, and falls in only if there's none.
+  // It stands up just where it stopped, on ice that's under it. It falls in only if there's none,
+  // or if that floe's ridges or penguins leave it no room.
   claim if result is some(stop) {
     match stop.perch {
       none => not @is_over_ice(floes)
+        or (lagoon.floe_at(@point) is some(floe) and @is_wedged_on(floes, floe, others))
       some(Perch { floe, spot }) => 0 <= floe < floes.size
         and floes[floe].covers(@point)
         and identical(spot, floes[floe].spot_of(@point))
+        and not @is_wedged_on(floes, floe, others)
     }
   }
 
@@ -71,8 +77,11 @@ pub fn Slide.advance(edit self, lagoon: Lagoon, others: [Perch]) -> Stop? {
   claim if result is some(stop) { stop.hit is not none or stop.perch is none }
 
   if @next_hit(lagoon.floes, others) is some(found) {
-    perch =
-      lagoon.floe_at(@point).map(floe => Perch { floe, spot: lagoon.floes[floe].spot_of(@point) })
+    var perch: Perch? = none
+    if lagoon.floe_at(@point) is some(floe) and not @is_wedged_on(lagoon.floes, floe, others) {
+      perch = Perch { floe, spot: lagoon.floes[floe].spot_of(@point) }
+    }
+
     return Stop { point: @point, hit: found, perch }
   }
 
@@ -86,6 +95,14 @@ pub fn Slide.advanced(self, lagoon: Lagoon, others: [Perch]) -> (Slide, Stop?) {
   var slide = self
   stop = slide.advance(lagoon, others)
   (slide, stop)
+}
+
+// A slide that began on the rim may have been inside the next floe's ridge or penguin all along.
+fn Slide.is_wedged_on(self, floes: [Floe], floe: Int, others: [Perch]) -> Bool {
+  spot = floes[floe].spot_of(@point)
+  reach = penguin_radius - deepest_graze
+  floes[floe].ridges.any(ridge => ridge.distance_to(spot) < reach + ridge_half_width)
+    or others.any(it => it.floe == floe and distance(it.spot, spot) < reach + penguin_radius)
 }
 
 fn Slide.is_sinking(self, lagoon: Lagoon) -> Bool {

@@ -39,6 +39,21 @@ test "a ridge that faces it across a gap drops it in the water" {
   expect stop.hit == Hit { obstacle: :ridge, floe: 1 } and stop.perch is none
 }
 
+test "it stands if it's stopped up to 3 units inside a penguin or ridge, and otherwise falls in" {
+  (depth, stands) = each((2.9, true), (3.0, true), (3.1, false))
+  other = Perch { floe: 0, spot: xy(34.0 - depth, 0) }
+  lagoon = Lagoon { floes: [square(200, 300, [east_ridge])] }
+  for stop in [slide_east(lagoon, [other]), slide_east(lagoon, x: 265.0 + depth)] {
+    expect stop.hit?.floe == 0 and (stop.perch is not none) == stands
+  }
+}
+
+test "only the floe under it counts, however far it leans into what's on the next" {
+  lagoon = Lagoon { floes: [square(200, 300), square(400, 300, [west_ridge])] }
+  stop = slide_east(lagoon, [Perch { floe: 1, spot: xy(-99, 0) }], x: 295.0)
+  expect stop.hit?.floe == 1 and stop.perch?.floe == 0
+}
+
 test "a ridge at its back doesn't hold it" {
   stop = slide_east(Lagoon { floes: [square(200, 300, [west_ridge, east_ridge])] }, x: 120.0)
   expect stop.point.x.is_near(264.0, 0.01)
