@@ -304,6 +304,29 @@ test "if another tab deletes a renamed level, its game keeps the title, and Rena
   expect listed(first).is_empty()
 }
 
+// Deletes the last of My levels, and leaves Levels open.
+fn delete_last(tab: BrowserTab) {
+  for button in ["Levels", css(".made:last-child [aria-label=Delete]")] { tab.click(button) }
+  tab.click(css(".confirm button", text: "Delete"))
+}
+
+test "a game on a renamed level that's deleted earns no best when its old link is opened" {
+  set_time_limit(120s)
+  first = open_game(address: link_to(twin))
+  rename(first, 1, "Gift")
+  second = open_game()
+  delete_last(second)
+  second.visit(link_to(twin))
+  expect text(first, "#level") == "Gift"
+  follow_hint(first)
+  expect text(first, "#result") == "1 turn, and nobody got wet. That's par."
+  for tab in [first, second] { expect listed(tab) == ["Twin Par 1"] }
+  first.reload()
+  for tab in [first, second] { expect listed(tab) == ["Twin Par 1"] }
+  follow_hint(second)
+  for tab in [first, second] { expect listed(tab) == ["Twin Best 1, par 1"] }
+}
+
 test "My levels and a game that were kept before there was Rename still open" {
   set_time_limit(120s)
   design = json.encode(plain_boat)
