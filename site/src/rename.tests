@@ -327,6 +327,28 @@ test "a game on a renamed level that's deleted earns no best when its old link i
   for tab in [first, second] { expect listed(tab) == ["Twin Best 1, par 1"] }
 }
 
+// How a game's level comes to be missing from what the browser has stored.
+type Loss = deleted | never_saved
+
+test "whatever is added after a game's level has gone, neither a win nor a reload gives it a best" {
+  set_time_limit(120s)
+  loss = each(Loss.all)
+  (title, waits_for_win) = each(("Twin", false), ("Twin", true), ("Gift", false))
+  first = open_game()
+  first.set_storage_full(loss == :never_saved)
+  first.visit(link_to(twin))
+  rename(first, 1, "Gift")
+  first.set_storage_full(false)
+  second = open_game()
+  if loss == :deleted { delete_last(second) }
+  second.visit(link_to(Design { ..twin, title }))
+  for button in ["Hint", "Launch"] { first.click(button) }
+  if waits_for_win { settle() }
+  expect text(first, "#level") == "Gift"
+  first.reload()
+  expect text(first, "#level") == "1. First Slide" and listed(first) == ["{title} Par 1"]
+}
+
 test "My levels and a game that were kept before there was Rename still open" {
   set_time_limit(120s)
   design = json.encode(plain_boat)

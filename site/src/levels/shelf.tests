@@ -64,3 +64,38 @@ test "adding, renaming, winning and deleting match a plain list" {
     expect rows_of(shelf) == rows
   }
 }
+
+test "a game's win counts for the level that it began on, if that's still there, and for no other" {
+  var rng = random.new(each(0..20))
+  made = checked(twin)
+  titles: List<Title> = ["Twin", "Gift", "1"]
+  var shelf = Shelf {}
+
+  // Each row has the step at which it was added, and each game has its row's.
+  var rows = List<(Int, Int?)>(), games = List<(Int, Design)>()
+  for step in 0..100 {
+    title = titles[rng.below(titles.size)]
+    if games.is_empty() or rng.chance(0.3) {
+      filed = shelf.add(made.retitled(title)).design
+      if shelf.levels.size > rows.size { rows.push((step, none)) }
+      games.push((rows[shelf.levels.position(filed) else panic("it was added")].0, filed))
+    } else {
+      (added_at, filed) = games[rng.between(max(0, games.size - 5), games.size - 1)]
+      match rng.below(3) {
+        0 => shelf.rename(filed, title)
+        1 => {
+          shelf.remove(filed)
+          rows.retain(row => row.0 != added_at)
+        }
+        else => {
+          shelf.record(filed, 100 - step)
+          for edit row in rows {
+            if row.0 == added_at { row.1 = 100 - step }
+          }
+        }
+      }
+    }
+
+    expect rows_of(shelf).map(row => row.best) == rows.map(row => row.1)
+  }
+}
