@@ -58,13 +58,14 @@ A game that comes back, by Undo or by reload, is proved to be exactly the one th
 
 It's proved that the places chosen for the card and the family don't overlap, and lie between the top bar and the bottom of the window, whenever there's room for both. That there is room even on the largest floe, the measuring of the bar, the card and the penguins, and that the page draws them in those places are only tested.
 
-For made levels, the proofs cover each change to My levels or the draft, taken by itself. It's only tested that a button makes that change and no other, to the right level, and that it's stored, with one tab or two. REVIEWS.md has a case where two tabs give a best to the wrong level.
+For made levels, the proofs cover each change to My levels or the draft, taken by itself. It's only tested that a button makes that change and no other, to the right level, and that it's stored, with one tab or two.
 
 | Rule | Proved | Only tested |
 |-|-|-|
 | A level that's saved, or opened from a link, can be won in exactly its par by its hints. | A level can't be added to My levels or played from there unless its layout is sound, and its hints gather the family in exactly its par, of 20 at most. No level that meets those conditions fails the check, and the check skips no piece or pair of pieces. | Whether two shapes overlap, which is compared with the referee's geometry. That Hint aims those launches. |
 | A link gives exactly the level. | The text that a link holds reads back as that same level. | Its trip through the address, its length, and that a damaged one is refused, which goes by a checksum. |
 | Making, opening or deleting a level never loses or earns a best on another. | Adding a level, deleting it or recording its win changes no other in My levels, and adding one again keeps its best. A new level starts with no best. Delete goes ahead only after a yes. Trying a draft never saves it as the game in progress. | That nothing but a win records a best, and nothing but Delete removes a level. |
+| A win never earns a best on another level. | A game knows its level by a serial number, and no change to My levels gives one out twice. Recording a win changes only the level that has that number, and nothing if it has gone. The kept game reads back with the same number. | That the page records a win under its game's number, before and after a reload. Numbers are drawn at random, so a level that was never saved has a one in a billion chance of sharing one. |
 | A renamed level has the same layout, par, hints and best. | Renaming gives the level exactly that title, unless it's taken or the level has gone, and changes no other. Every level keeps its place, layout, par, hints and best. Adding, renaming, deleting or winning a level never lists one twice. | That the title is the one that was typed, and that the list, the top bar and Copy link give it. |
 | Renaming never restarts or loses the game in progress. | Only that a game still finds its level in My levels after a rename. | That the game goes on with its turns and Undo, and comes back after a reload, even if another tab renames its level or the new title can't be saved. |
 | The fewest turns become the par. | A draft takes a win only if it has 20 turns or fewer, and fewer than the one it has. A change of layout drops the win, and a change of title keeps it. Going back to an earlier layout brings back that one's win. | Which draft Undo goes back to, what each edit does to the layout, and when Save is enabled. |
@@ -99,7 +100,7 @@ Page tests play by mouse, touch and keys, and read back the words, the figures a
 - Save leaves the editor, and shows the level in Levels without opening it. The draft stays, and counts as saved while that very level is in My levels.
 - A reload leaves the editor or a trial, and forgets the editor's Undo steps, but not the draft's win. Tabs share the one draft, and an edit in one clears Undo in the others.
 - A turn that's playing out when the editor opens counts whole. A trial's winning turn counts only once the family is gathered.
-- A level that's deleted in one tab can be finished in another, but earns no best there.
+- A level that's deleted in one tab can be finished in another, under the title that it last had. That game earns no best on any level and doesn't come back after a reload, even if the very same level has been added again.
 - A title is refused if another level in My levels has that title, layout and hints, since the two would be the same level and one best would be lost. Any other title may be shared.
 - A level under its old title is another level. So after a rename, an earlier link or Save on the same draft adds it beside the renamed one, with no best, and that draft counts as unsaved.
 - Anything after the # of the page's address is taken to be a link. It's cleared once it's been read.

@@ -1,23 +1,28 @@
 // What's being played.
 import ./levels/levels { levels }
-import ./levels/made { Design, Made, highest_par }
+import ./levels/made { Made, highest_par }
 import ./levels/plan { Plan }
+import ./levels/shelf { Entry }
 import ./my_levels
 import ./rules/aim { Aim }
 
 pub type LevelIndex = Int where 0 <= it < levels.size
 
 // A made level is as it's filed in My levels. A trial is of a draft whose layout is sound.
-pub type Course = numbered(LevelIndex) | made(Made) | trial(title: Text, plan: Plan)
+pub type Course =
+  | numbered(LevelIndex)
+  | made(filed: Made, serial: Int)
+  | trial(title: Text, plan: Plan)
 
-pub fn Course.is_made_from(self, design: Design) -> Bool {
-  self is :made(made) and made.design == design
+// This is none unless it's a made level.
+pub fn Course.entry(self) -> Entry? {
+  if self is :made(made, serial) { Entry { filed: made.design, serial } } else { none }
 }
 
 pub fn Course.name(self) -> Text {
   match self {
     :numbered(index) => levels[index].title
-    :made(made) => my_levels.title_of(made.design)
+    :made(made, serial) => my_levels.title_of(Entry { filed: made.design, serial })
     :trial(title, _) => title
   }
 }
@@ -29,7 +34,7 @@ pub fn Course.title(self) -> Text {
 pub fn Course.tip(self) -> Text {
   match self {
     :numbered(index) => levels[index].tip
-    :made(_) => "Gather the family on one floe, in as few turns as you can."
+    :made(_, _) => "Gather the family on one floe, in as few turns as you can."
     :trial(_, _) =>
       "Gather the family in {highest_par} turns or fewer, and you can save this level."
   }
@@ -38,7 +43,7 @@ pub fn Course.tip(self) -> Text {
 pub fn Course.plan(self) -> Plan {
   match self {
     :numbered(index) => levels[index].plan
-    :made(made) => made.design.plan
+    :made(made, _) => made.design.plan
     :trial(_, plan) => plan
   }
 }
@@ -46,7 +51,7 @@ pub fn Course.plan(self) -> Plan {
 pub fn Course.par(self) -> Int? {
   match self {
     :numbered(index) => levels[index].par
-    :made(made) => made.design.par
+    :made(made, _) => made.design.par
     :trial(_, _) => none
   }
 }
@@ -54,7 +59,7 @@ pub fn Course.par(self) -> Int? {
 pub fn Course.hints(self) -> List<Aim> {
   match self {
     :numbered(index) => levels[index].route
-    :made(made) => made.design.hints
+    :made(made, _) => made.design.hints
     :trial(_, _) => []
   }
 }

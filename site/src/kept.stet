@@ -4,18 +4,21 @@ import ./attempt { Attempt, Replay, replay }
 import ./course { Course }
 import ./levels/levels { levels }
 import ./levels/made { Design, Made }
+import ./levels/shelf { Entry }
 import ./my_levels
 import ./rules/aim { Aim }
 
 const key = "game"
 
-// `level` is the title of one of the twelve. For a made level it's empty, and `made` has all of it.
+// `level` is the title of one of the twelve. For a made level it's empty, `made` has all of it, and
+// `serial` is its serial in My levels.
 //
 // `turns` and `places` say how it came out. If a level or the physics has changed since, the same
 // launches could lead to a game that the player never had, or even to a win.
 data Kept {
   level: Text,
   made: Design? = none,
+  serial: Int = 0,
   launches: List<Aim>,
   turns: Int,
   places: List<(Int, Int)>,
@@ -23,12 +26,15 @@ data Kept {
 
 Kept is Json { is_saved = true }
 
+fn Kept.entry(self) -> Entry? { Entry { filed: try @made, serial: @serial } }
+
 fn kept_of(attempt: Attempt) -> Kept {
   game = attempt.ending
   points = List.filled_by(game.penguins.size, i => game.point_of(i))
   Kept {
     level: if attempt.course is :numbered(index) { levels[index].title } else { "" },
-    made: if attempt.course is :made(made) { made.design } else { none },
+    made: if attempt.course is :made(made, _) { made.design } else { none },
+    serial: if attempt.course is :made(_, serial) { serial } else { 0 },
     launches: attempt.launches,
     turns: game.turns(),
     places: points.map(it => (it.x.to_int_clamped(), it.y.to_int_clamped())),
@@ -38,7 +44,7 @@ fn kept_of(attempt: Attempt) -> Kept {
 // This is none if the game doesn't fit its level.
 fn restored(kept: Kept) -> Replay? {
   course: Course = match kept.made {
-    some(design) => :made(try Made.checked(design))
+    some(design) => :made(try Made.checked(design), kept.serial)
     none => :numbered(try levels.find_where(level => level.title == kept.level))
   }
 
@@ -70,15 +76,15 @@ pub fn save(attempt: Attempt) {
   _ = Storage.set(:local, key, none)
 }
 
-// Otherwise a deleted level that was added again would come back with its game, or its win.
-pub fn forget(design: Design) {
-  if stored()?.made == design { _ = Storage.set(:local, key, none) }
+// A deleted level's game goes with it.
+pub fn forget(entry: Entry) {
+  if stored() is some(kept) and kept.entry() == entry { _ = Storage.set(:local, key, none) }
 }
 
 fn stored() -> Kept? { json.try_decode<Kept>(try Storage.get(:local, key)) }
 
 pub fn load() -> Replay? {
   kept = try stored()
-  if kept.made is some(design) and not my_levels.all.has(design) { return none }
+  if kept.entry() is some(entry) and my_levels.get(entry) is none { return none }
   restored(kept)
 }

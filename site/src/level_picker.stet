@@ -9,7 +9,7 @@ import ./kept
 import ./levels/levels { levels }
 import ./levels/made { Design, Made }
 import ./levels/plan { Plan, Sky }
-import ./levels/shelf { listed_as }
+import ./levels/shelf { Entry, listed_as }
 import ./links
 import ./my_levels
 import ./picture/figure { scarf_color }
@@ -95,12 +95,12 @@ view MyLevels(on.pick: Course) {
   // A link that the browser wouldn't copy.
   var shown_link: Text? = none
 
-  fn pick(filed: Design) {
+  fn pick(entry: Entry) {
     // This fails only if the physics or the browser's storage has been changed.
-    made = Made.checked(filed)
+    made = Made.checked(entry.filed)
       else return toasts.show("That level can't be played any more.", kind: :error)
 
-    on.pick(:made(made))
+    on.pick(:made(made, entry.serial))
   }
 
   action copy_link(design: Design) {
@@ -114,18 +114,18 @@ view MyLevels(on.pick: Course) {
     }
   }
 
-  action delete(filed: Design) {
+  action delete(entry: Entry) {
     skip if running
 
-    question = "Delete “{my_levels.title_of(filed)}”?"
+    question = "Delete “{my_levels.title_of(entry)}”?"
     detail = "Its best result goes with it."
     if not await dialog.confirm(question, detail: detail, accept: "Delete", is_destructive: true) {
       return
     }
 
-    my_levels.remove(filed)
-    kept.forget(filed)
-    if play.course.is_made_from(filed) { play.open_level(progress.first_level_left()) }
+    my_levels.remove(entry)
+    kept.forget(entry)
+    if play.course.entry() == entry { play.open_level(progress.first_level_left()) }
   }
 
   <section id="my-levels" tabindex="-1">
@@ -135,13 +135,13 @@ view MyLevels(on.pick: Course) {
         "{my_levels.failure} Until you leave the page, you can still play them and copy their links."
       </p>
     }
-    if my_levels.all.is_empty() {
+    if my_levels.entries.is_empty() {
       <p class="muted">"Levels that you make or are sent go here."</p>
     }
     <div class="tiles">
-      for index, filed in my_levels.all.keys() key filed {
-        standing = my_levels.all.get(filed) else continue
-        design = listed_as(filed, standing)
+      for index, entry in my_levels.entries key entry {
+        standing = my_levels.get(entry) else continue
+        design = listed_as(entry.filed, standing)
         <div class="made" role="group" aria-label={design.title}>
           <Tile
             id="made-{index + 1}"
@@ -149,13 +149,13 @@ view MyLevels(on.pick: Course) {
             plan={design.plan}
             par={design.par}
             best={standing.best}
-            aria-current={play.course.is_made_from(filed)}
-            on.click={pick(filed)}
+            aria-current={play.course.entry() == entry}
+            on.click={pick(entry)}
           />
           <div class="actions">
-            <Rename id="rename-{index + 1}" filed={filed}/>
+            <Rename id="rename-{index + 1}" entry={entry}/>
             <button on.click={copy_link(design)}>"Copy link"</button>
-            <button class="ghost icon" aria-label="Delete" on.click={delete(filed)}>
+            <button class="ghost icon" aria-label="Delete" on.click={delete(entry)}>
               <Icon name={icons.trash_2}/>
             </button>
           </div>

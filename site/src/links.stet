@@ -38,7 +38,8 @@ pub fn follow() -> Bool {
   }
 
   editor.leave()
-  play.open_level(:made(my_levels.add(made)))
+  entry = my_levels.add(made)
+  play.open_level(:made(made.retitled(entry.filed.title), entry.serial))
   true
 }
 

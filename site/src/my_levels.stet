@@ -3,12 +3,11 @@ import storage
 import widgets/toasts
 import ./kept
 import ./levels/made { Design, Made, Title }
-import ./levels/shelf { Shelf, listed_as }
+import ./levels/shelf { Entry, Shelf, Standing, listed_as }
 
-live shelf = storage.slot("my_levels", Shelf {}, shows_notice: false)
+live shelf = storage.slot("my_levels", Shelf(), shows_notice: false)
 
-// A game knows its level by the key here, whose title may not be the one that's shown.
-pub live all = @shelf.value.levels
+pub live entries = @shelf.value.entries()
 
 // A change that couldn't be saved still holds until the page is closed.
 pub live has_failed = @shelf.has_failed
@@ -16,51 +15,51 @@ pub live has_failed = @shelf.has_failed
 pub const failure = "This browser couldn't save My levels."
 
 // A level that another tab deletes can be finished here, under the title that it last had.
-var last_titles = Map<Design, Title>()
+var last_titles = Map<Entry, Title>()
 
 task remember_titles {
-  restart on @all
+  restart on @shelf.value
 
-  for filed, _ in @all { @last_titles[filed] = title_of(filed) }
+  for entry in @entries { @last_titles[entry] = title_of(entry) }
 }
 
-pub fn title_of(filed: Design) -> Title {
-  if @all.get(filed) is some(standing) { return listed_as(filed, standing).title }
-  @last_titles.get(filed) else filed.title
+pub fn get(entry: Entry) -> Standing? { @shelf.value.get(entry) }
+
+pub fn title_of(entry: Entry) -> Title {
+  if get(entry) is some(standing) { return listed_as(entry.filed, standing).title }
+  @last_titles.get(entry) else entry.filed.title
 }
 
 pub fn lists(design: Design) -> Bool { @shelf.value.find(design) is not none }
 
-// Returns the level as it's filed, which is the one to play.
-pub fn add(made: Made) -> Made {
+pub fn add(made: Made) -> Entry {
   // Opening a link again needs no save, unless the last one failed.
-  if @shelf.value.find(made.design) is some(filed) and not @has_failed {
-    return made.retitled(filed.title)
-  }
+  if @shelf.value.find(made.design) is some(entry) and not @has_failed { return entry }
 
-  added = @shelf.change(it => it.add(made))
+  leap = u32(Random.below(1_000_000_000))
+  added = @shelf.change(it => it.add(made, leap))
   report_failure()
   added
 }
 
-pub fn is_taken(filed: Design, title: Title) -> Bool { @shelf.value.is_taken(filed, title) }
+pub fn is_taken(entry: Entry, title: Title) -> Bool { @shelf.value.is_taken(entry, title) }
 
-pub fn rename(filed: Design, title: Title) {
+pub fn rename(entry: Entry, title: Title) {
   // Renaming never loses the game in progress, or restarts it, which would save it.
   claim never uses kept.save
   claim never uses kept.forget
 
-  @shelf.change(it => it.rename(filed, title))
+  @shelf.change(it => it.rename(entry, title))
   report_failure()
 }
 
-pub fn remove(filed: Design) {
-  @shelf.change(it => it.remove(filed))
+pub fn remove(entry: Entry) {
+  @shelf.change(it => it.remove(entry))
   report_failure()
 }
 
-pub fn record(filed: Design, turns: Int) {
-  @shelf.change(it => it.record(filed, turns))
+pub fn record(entry: Entry, turns: Int) {
+  @shelf.change(it => it.record(entry, turns))
   report_failure()
 }
 

@@ -5,6 +5,7 @@ import ./course { Course }
 import ./editor/editor
 import ./levels/level { Level }
 import ./levels/levels { levels }
+import ./levels/shelf { Entry }
 import ./my_levels
 import ./rules/score { Bests, stars_for }
 
@@ -28,7 +29,7 @@ pub fn record_win(attempt: Attempt) {
   turns = attempt.ending.turns()
   match attempt.course {
     :numbered(index) => @bests.change(it => it.record(levels[index].title, turns))
-    :made(made) => my_levels.record(made.design, turns)
+    :made(made, serial) => my_levels.record(Entry { filed: made.design, serial }, turns)
     :trial(_, plan) => editor.record_win(plan, attempt.launches)
   }
 }

@@ -2,16 +2,17 @@
 import browser
 import widgets/dialog
 import ./levels/draft { after_typing }
-import ./levels/made { Design, Title, longest_title }
+import ./levels/made { Title, longest_title }
+import ./levels/shelf { Entry }
 import ./my_levels
 
-pub view Rename(id: HtmlName, filed: Design) {
+pub view Rename(id: HtmlName, entry: Entry) {
   var is_asking = false
 
   <button class="opener" id={id} on.click={@is_asking = true}>"Rename"</button>
   if @is_asking {
     <TitleDialog
-      filed={filed}
+      entry={entry}
       on.close={
         @is_asking = false
         // Some browsers don't give a button the focus when it's pressed.
@@ -21,14 +22,14 @@ pub view Rename(id: HtmlName, filed: Design) {
   }
 }
 
-view TitleDialog(filed: Design, on.close) {
+view TitleDialog(entry: Entry, on.close) {
   // As a plain Text, it lets the field's handler hear a title that's too long, and turn it down.
-  var typed: Text = my_levels.title_of(filed)
+  var typed: Text = my_levels.title_of(entry)
   live title = Title.of(@typed)
-  live is_taken = @title is some(title) and my_levels.is_taken(filed, title)
+  live is_taken = @title is some(title) and my_levels.is_taken(entry, title)
 
   fn confirm() {
-    my_levels.rename(filed, @title else return)
+    my_levels.rename(entry, @title else return)
     on.close()
   }
 

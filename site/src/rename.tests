@@ -4,6 +4,7 @@ import ./helpers {
   follow_hint, keep_editing, launch, link_to, listed, make_level, open_game, pick_level, pick_made,
   press_button, settle, tap, text, turns,
 }
+import ./levels/made { Design }
 import ./levels/samples { boat, ridgeless, twin }
 
 with test_tabs
@@ -352,8 +353,9 @@ test "whatever is added after a game's level has gone, neither a win nor a reloa
 test "My levels and a game that were kept before there was Rename still open" {
   set_time_limit(120s)
   design = json.encode(plain_boat)
-  tab = open_game(address: link_to(plain_boat))
-  follow_hint(tab)
+  tab = open_game()
+  turn = `"launches":[{"penguin":1,"heading":52,"strength":10}],"turns":1,"places":[[506,286],[564,242],[560,118],[760,560],[950,140]]`
+  tab.store(:local, "game", "\{\"level\":\"\",\"made\":{design},{turn}}")
   tab.store(:local, "my_levels", "\{\"levels\":[[{design},\{\"best\":6}]]}")
   tab.reload()
   expect listed(tab) == ["Boat Best 6, par 5"]

@@ -99,7 +99,7 @@ pub fn record_win(tried: Plan, launches: [Aim]) {
 pub fn save() -> Int? {
   added = my_levels.add(try @draft.made())
   leave()
-  my_levels.all.keys().find(added.design)
+  my_levels.entries.find(added)
 }
 
 pub fn has_unsaved_draft() -> Bool {

@@ -1,15 +1,29 @@
 // My levels, in the order that they came. Each has its own best, which goes when it does.
 //
-// A level is filed under a design that never changes, and that's how its games know it. A new title
-// is kept beside that design, so renaming can't part a level from a game in any tab or in storage.
+// A level is filed under a design that never changes. A new title is kept beside that design, so
+// renaming can't part a level from a game in any tab or in storage.
 import json { Json }
 import ./made { Design, Made, Title }
 
 // If there's a `title`, it's shown and sent in place of the one that the level is filed under.
-pub data Standing { best: Int? = none, title: Title? = none }
+pub data Standing { best: Int? = none, title: Title? = none, serial: Int = 0 }
 
-pub data Shelf { levels: Map<Design, Standing> = Map() }
+// What a game knows its level by. Once that's deleted, another may be filed under the same design,
+// but with a later serial.
+pub data Entry { filed: Design, serial: Int }
+
+pub type Shelf { levels: Map<Design, Standing> = Map(), last_serial: Int = 0 }
+  // No serial is given out twice, so an entry never comes to stand for another level.
+  claim every method {
+    old @last_serial <= @last_serial and every filed, standing in @levels {
+      (old @levels).get(filed)?.serial == standing.serial
+        or old @last_serial < standing.serial <= @last_serial
+    }
+  }
+
 pub Shelf is Json
+
+pub fn Shelf.new() -> Shelf { Shelf {} }
 
 // The level as the player sees it, and as its link gives it.
 pub fn listed_as(filed: Design, standing: Standing) -> Design {
@@ -37,57 +51,71 @@ spec fn differ_only_in(design: Design, before: Shelf, after: Shelf) -> Bool {
   }) and every other, _ in after.levels { other == design or before.levels.has(other) }
 }
 
-// Returns what the level that's listed as this design is filed under.
-pub fn Shelf.find(self, design: Design) -> Design? {
+// This is none once the level has been deleted.
+pub fn Shelf.get(self, entry: Entry) -> Standing? {
+  standing = try @levels.get(entry.filed)
+  if standing.serial == entry.serial { standing } else { none }
+}
+
+pub fn Shelf.entries(self) -> List<Entry> {
+  @levels.map((filed, standing) => Entry { filed, serial: standing.serial })
+}
+
+// Returns the level that's listed as this design.
+pub fn Shelf.find(self, design: Design) -> Entry? {
   claim match result {
-    some(filed) => @levels.get(filed) is some(standing) and listed_as(filed, standing) == design
+    some(entry) => @get(entry) is some(standing) and listed_as(entry.filed, standing) == design
     none => not lists(self, design)
   }
 
   for filed, standing in @levels {
-    if listed_as(filed, standing) == design { return filed }
+    if listed_as(filed, standing) == design { return Entry { filed, serial: standing.serial } }
   }
 
   none
 }
 
-// Returns the level as it's filed. One that's already there keeps its best.
-pub fn Shelf.add(edit self, made: Made) -> Made {
-  claim @levels.get(result.design) is some(standing)
-    and listed_as(result.design, standing) == made.design
+// A level that's already there keeps its best. A new one skips `leap` serials, which is random,
+// since another tab may have given out the next few and failed to save that.
+pub fn Shelf.add(edit self, made: Made, leap: u32) -> Entry {
+  claim @get(result) is some(standing) and listed_as(result.filed, standing) == made.design
 
   claim if lists(old self, made.design) {
     identical(self, old self)
   } else {
-    not (old @levels).has(result.design) and @levels.get(result.design)?.best is none
+    not (old @levels).has(result.filed) and @get(result)?.best is none
   }
 
-  claim differ_only_in(result.design, old self, self)
+  claim differ_only_in(result.filed, old self, self)
   claim if lists_none_twice(old self) { lists_none_twice(self) }
 
-  if @find(made.design) is some(filed) { return made.retitled(filed.title) }
+  if @find(made.design) is some(entry) { return entry }
 
   // A level that has been renamed may be filed under this design, and then a number stands in.
-  var spare = copy made, number = 0
-  while @levels.has(spare.design) {
+  var filed = copy made.design, number = 0
+  while @levels.has(filed) {
+    invariant number > 0 or (number == 0 and filed == made.design)
+
     number += 1
-    spare = made.retitled(Title.of("{number}") else panic("a number is a title"))
+    filed = Design { ..made.design, title: Title.of("{number}") else panic("a number is a title") }
   }
 
-  @levels[spare.design] = Standing { title: if number > 0 { made.design.title } else { none } }
-  spare
+  @last_serial += Int(leap) + 1
+  title = if number > 0 { some(made.design.title) } else { none }
+  @levels[filed] = Standing { title, serial: @last_serial }
+  Entry { filed, serial: @last_serial }
 }
 
 // Whether this title would make a level the very same as another, which has a best of its own.
-pub fn Shelf.is_taken(self, filed: Design, title: Title) -> Bool {
-  @find(Design { ..filed, title }) is some(found) and found != filed
+pub fn Shelf.is_taken(self, entry: Entry, title: Title) -> Bool {
+  @find(Design { ..entry.filed, title }) is some(found) and found != entry
 }
 
 // This does nothing if the title is taken, or another tab has deleted the level.
-pub fn Shelf.rename(edit self, filed: Design, title: Title) {
-  claim if (old @levels).get(filed) is some(before)
-      and not lists(old self, Design { ..filed, title }) {
-    @levels.get(filed) == Standing { best: before.best, title }
+pub fn Shelf.rename(edit self, entry: Entry, title: Title) {
+  claim if old @get(entry) is some(before)
+      and not lists(old self, Design { ..entry.filed, title }) {
+    @get(entry) == Standing { ..before, title }
   } else {
     identical(self, old self)
   }
@@ -95,33 +123,48 @@ pub fn Shelf.rename(edit self, filed: Design, title: Title) {
   // Every level keeps its place, its layout, par and hints, its best, and what its games know it
   // by.
   claim @levels.keys() == (old @levels).keys()
-  claim every design, before in old @levels { @levels.get(design)?.best == before.best }
-  claim differ_only_in(filed, old self, self)
-  claim if lists_none_twice(old self) { lists_none_twice(self) }
-
-  if @find(Design { ..filed, title }) is not none { return }
-  if edit @levels.get(filed) is some(standing) { standing.title = title }
-}
-
-pub fn Shelf.remove(edit self, filed: Design) {
-  claim not @levels.has(filed) and differ_only_in(filed, old self, self)
-  claim if lists_none_twice(old self) { lists_none_twice(self) }
-
-  @levels.retain((other, _) => other != filed)
-}
-
-// Another tab may have deleted the level, and a win doesn't bring it back.
-pub fn Shelf.record(edit self, filed: Design, turns: Int) {
-  claim match (old @levels).get(filed) {
-    some(before) => @levels.get(filed)
-      == Standing { ..before, best: min(turns, before.best else turns) }
-    none => not @levels.has(filed)
+  claim every filed, before in old @levels {
+    @levels.get(filed) is some(after)
+      and after.best == before.best
+      and after.serial == before.serial
   }
 
-  claim differ_only_in(filed, old self, self)
+  claim differ_only_in(entry.filed, old self, self)
   claim if lists_none_twice(old self) { lists_none_twice(self) }
 
-  if edit @levels.get(filed) is some(standing) {
-    standing.best = min(turns, standing.best else turns)
+  standing = @get(entry) else return
+  if @find(Design { ..entry.filed, title }) is not none { return }
+  @levels[entry.filed] = Standing { ..standing, title }
+}
+
+pub fn Shelf.remove(edit self, entry: Entry) {
+  claim if old @get(entry) is none {
+    identical(self, old self)
+  } else {
+    not @levels.has(entry.filed)
   }
+
+  claim differ_only_in(entry.filed, old self, self)
+  claim if lists_none_twice(old self) { lists_none_twice(self) }
+
+  if @get(entry) is not none { @levels.retain((filed, _) => filed != entry.filed) }
+}
+
+// Another tab may have deleted the level, and then a win changes nothing.
+pub fn Shelf.record(edit self, entry: Entry, turns: Int) {
+  claim match old @get(entry) {
+    some(before) => @get(entry) == Standing { ..before, best: min(turns, before.best else turns) }
+    none => identical(self, old self)
+  }
+
+  // It never earns a best on another level, even one that's filed as this one was.
+  claim every filed, other in old @levels {
+    other.serial == entry.serial or @levels.get(filed) == other
+  }
+
+  claim differ_only_in(entry.filed, old self, self)
+  claim if lists_none_twice(old self) { lists_none_twice(self) }
+
+  standing = @get(entry) else return
+  @levels[entry.filed] = Standing { ..standing, best: min(turns, standing.best else turns) }
 }

@@ -16,14 +16,14 @@ fn rows_of(shelf: Shelf) -> List<Row> {
 test "a level under its old title is another level, and under its new one is itself" {
   var shelf = Shelf {}
   gift = Design { ..twin, title: "Gift" }
-  filed = shelf.add(checked(twin)).design
-  shelf.record(filed, 3)
-  shelf.rename(filed, "Gift")
-  expect shelf.add(checked(gift)).design == filed
-  again = shelf.add(checked(twin)).design
+  entry = shelf.add(checked(twin), 0)
+  shelf.record(entry, 3)
+  shelf.rename(entry, "Gift")
+  expect shelf.add(checked(gift), 0) == entry
+  again = shelf.add(checked(twin), 0)
   expect rows_of(shelf) == [Row { design: gift, best: 3 }, Row { design: twin }]
-  expect shelf.is_taken(again, "Gift") and shelf.is_taken(filed, "Twin")
-  expect not shelf.is_taken(filed, "Gift") and not shelf.is_taken(again, "1")
+  expect shelf.is_taken(again, "Gift") and shelf.is_taken(entry, "Twin")
+  expect not shelf.is_taken(entry, "Gift") and not shelf.is_taken(again, "1")
 }
 
 test "adding, renaming, winning and deleting match a plain list" {
@@ -35,27 +35,27 @@ test "adding, renaming, winning and deleting match a plain list" {
     title = titles[rng.below(titles.size)]
     if rows.is_empty() or rng.chance(0.25) {
       made = samples[rng.below(2)].retitled(title)
-      added = shelf.add(made)
+      added = shelf.add(made, 0)
       if not rows.any(row => row.design == made.design) { rows.push(Row { design: made.design }) }
-      expect shelf.levels.position(added.design) == rows.find_where(it => it.design == made.design)
+      expect shelf.entries().find(added) == rows.find_where(it => it.design == made.design)
     } else {
       at = rng.below(rows.size)
-      filed = shelf.levels.keys()[at]
+      entry = shelf.entries()[at]
       match rng.below(4) {
         0 => {
-          shelf.remove(filed)
+          shelf.remove(entry)
           _ = rows.remove(at)
         }
         1 => {
           turns = rng.between(1, 9)
-          shelf.record(filed, turns)
+          shelf.record(entry, turns)
           rows[at].best = min(turns, rows[at].best else 9)
         }
         else => {
           renamed = Design { ..rows[at].design, title }
           is_free = renamed == rows[at].design or not rows.any(row => row.design == renamed)
-          expect shelf.is_taken(filed, title) == not is_free
-          shelf.rename(filed, title)
+          expect shelf.is_taken(entry, title) == not is_free
+          shelf.rename(entry, title)
           if is_free { rows[at].design = renamed }
         }
       }
@@ -72,23 +72,23 @@ test "a game's win counts for the level that it began on, if that's still there,
   var shelf = Shelf {}
 
   // Each row has the step at which it was added, and each game has its row's.
-  var rows = List<(Int, Int?)>(), games = List<(Int, Design)>()
+  var rows = List<(Int, Int?)>(), games = List<(Int, Entry)>()
   for step in 0..100 {
     title = titles[rng.below(titles.size)]
     if games.is_empty() or rng.chance(0.3) {
-      filed = shelf.add(made.retitled(title)).design
+      entry = shelf.add(made.retitled(title), 0)
       if shelf.levels.size > rows.size { rows.push((step, none)) }
-      games.push((rows[shelf.levels.position(filed) else panic("it was added")].0, filed))
+      games.push((rows[shelf.entries().find(entry) else panic("it was added")].0, entry))
     } else {
-      (added_at, filed) = games[rng.between(max(0, games.size - 5), games.size - 1)]
+      (added_at, entry) = games[rng.between(max(0, games.size - 5), games.size - 1)]
       match rng.below(3) {
-        0 => shelf.rename(filed, title)
+        0 => shelf.rename(entry, title)
         1 => {
-          shelf.remove(filed)
+          shelf.remove(entry)
           rows.retain(row => row.0 != added_at)
         }
         else => {
-          shelf.record(filed, 100 - step)
+          shelf.record(entry, 100 - step)
           for edit row in rows {
             if row.0 == added_at { row.1 = 100 - step }
           }
