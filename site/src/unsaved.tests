@@ -1,5 +1,9 @@
-import test_tabs { BrowserTab, css }
-import ./helpers { follow_hint, open_game, text }
+import test_tabs { BrowserTab, css, wait }
+import ./helpers { follow_hint, launch, link_to, make_level, open_game, settle, text }
+import ./levels/level { aim }
+import ./levels/made { Design }
+import ./levels/plan { Plan, Plate }
+import ./levels/samples { twin }
 
 with test_tabs
 
@@ -40,4 +44,84 @@ test "each best that can't be saved brings a notice, which leaves the card's but
   tab.reload()
   tab.click("Levels")
   expect text(tab, "#total-stars") == "9 of 36 stars"
+}
+
+const windows: List<(Int, Int)> = [
+  (320, 568), (568, 320), (390, 741), (559, 600), (720, 721), (844, 390), (901, 501), (1050, 741),
+]
+
+type Won = numbered | made | trial
+
+// It's won in the southeast corner, so in some windows the card goes to the top.
+const cornered = Design {
+  ..twin,
+  plan: Plan {
+    ..twin.plan,
+    plates: twin.plan.plates.map(plate => Plate { ..plate, x: plate.x + 270, y: plate.y + 185 }),
+  },
+}
+
+test "however many saves fail, no notice covers a button of any card, at either end of any window" {
+  set_time_limit(120s)
+  tab = open_game()
+  tab.set_storage_full(true)
+  won = each(Won.all)
+  match won {
+    :numbered => follow_hint(tab)
+    :made => {
+      for design in [twin, cornered] { tab.visit(link_to(design)) }
+      follow_hint(tab)
+    }
+    :trial => {
+      make_level(tab)
+      tab.click("Try it")
+      var game = twin.plan.start()
+      launch(tab, edit game, twin.hints[0])
+      settle()
+    }
+  }
+
+  // Each bad link's notice pushes the others along.
+  for _ in 0..3 {
+    tab.click("Sound")
+    tab.visit("/#bad")
+  }
+
+  var ends = Set<Bool>()
+  for (width, height) in windows {
+    tab.resize(width, height)
+    wait(400ms)
+    expect_buttons_clear(tab)
+    ends.add(tab.is_visible(css("#card-room.high")))
+  }
+
+  expect ends.size == (if won == :made { 2 } else { 1 })
+}
+
+test "every better best brings its notice, on one of the twelve or a made level" {
+  set_time_limit(120s)
+  tab = open_game(address: each("/", link_to(twin)))
+  tab.set_storage_full(true)
+  for wasted in [2, 1, 0] {
+    var game = twin.plan.start()
+    for next in List.filled(wasted, aim(1, 80, 1)) + twin.hints {
+      launch(tab, edit game, next)
+      settle()
+    }
+
+    expect game.turns() == wasted + 1 and tab.has_text(css(any_notice), "couldn't")
+    for button in ["Dismiss", "Play again"] { tab.click(button) }
+  }
+}
+
+test "a best's notice waits to be read, and a win that's no better doesn't bring it again" {
+  set_time_limit(120s)
+  tab = open_game()
+  tab.set_storage_full(true)
+  follow_hint(tab)
+  wait(20s)
+  expect tab.is_visible(best_failure)
+  for button in ["Dismiss", "Play again"] { tab.click(button) }
+  follow_hint(tab)
+  expect tab.is_visible("All together!") and not tab.is_visible(css(any_notice))
 }
