@@ -22,6 +22,7 @@ It's written in Stet, whose pages are experimental, and it has only been tried i
 - A turn that was still playing out counts whole when the game comes back, by Undo or by reload, with any swim or win.
 - **A win** dismisses a hint's offer to start over. If it comes behind any dialog, the card's main button has the focus once that closes.
 - Once the ice has stopped after a win, neither the card nor the top bar covers a penguin, in any window down to 320 by 568, either way up. The card goes to the top or the bottom, and if that isn't enough, the lagoon moves just as far as it has to.
+- **If the browser can't save** a new best, a notice says so, each time. It stays until it's dismissed, another failed save takes its place, or a later win saves the bests after all. My levels and the choice of sound have notices too. No notice covers the card's buttons, in those same windows.
 
 ## Making levels
 
@@ -78,7 +79,7 @@ Tests check that each level can be won in its par. A par is the shortest route t
 
 A referee in site/src/levels/ watches about two thousand random launches on the twelve, a thousand on crowded random layouts, and three thousand from huddles where two floes meet, tick by tick. It measures them with a geometry of its own. It checks each slide's path and stop, that a swimmer comes out at a free edge and passes up no nearer one, and that the turn ends within ten seconds, as it was forecast. After each turn, everyone has to be on the ice and clear of their floe's ridges and penguins, and no floe may be on a rock, the slush or another floe. It allows a penguin to overlap by 3 units, and a floe by half of one. A penguin is 34 wide.
 
-Page tests play by mouse, touch and keys, and read back the words, the figures and pixels of the canvas. They check that the bars stay off the lagoon in windows down to 320 by 568, either way up, and find the family on the canvas after wins by the hints, against the shore and spread over the largest floe. They run the code for the sounds, but nobody has listened to those.
+Page tests play by mouse, touch and keys, and read back the words, the figures and pixels of the canvas. They check that the bars stay off the lagoon, and notices off the card's buttons, in windows down to 320 by 568, either way up, and find the family on the canvas after wins by the hints, against the shore and spread over the largest floe. They run the code for the sounds, but nobody has listened to those.
 
 ### Where the brief was silent
 
@@ -109,7 +110,7 @@ Page tests play by mouse, touch and keys, and read back the words, the figures a
 
 - site/src/rules/ has the rules and their claims, with no vars or views. Begin with game.stet.
 - site/src/levels/ has the levels, and the rules for made ones: plan.stet has the limits, trouble.stet what's unsound, made.stet the check of a par, shelf.stet how My levels are filed and renamed, and code.stet what a link holds. site/src/picture/ has the drawing, and site/src/editor/ the editor's state and controls.
-- The rest of site/src/ is the page: play.stet has its state, attempt.stet what Undo goes back to, kept.stet what a reload brings back, my_levels.stet, rename.stet and links.stet the made levels, pointer.stet and keys.stet its input, and stage.stet its frame loop. The kept game doesn't use `storage.slot`, since a slot follows other tabs.
+- The rest of site/src/ is the page: play.stet has its state, attempt.stet what Undo goes back to, kept.stet what a reload brings back, my_levels.stet, rename.stet and links.stet the made levels, unsaved.stet the notices of failed saves, pointer.stet and keys.stet its input, and stage.stet its frame loop. The kept game doesn't use `storage.slot`, since a slot follows other tabs.
 - design/ has the search that sets the pars. After changing a level or the physics, run `stet run design/routes.stet --release`. The twelve's best results are saved by title, so a new title starts with none. A change to the physics or to a floe's outline can also spoil made levels and links, which are refused if their hints no longer win.
 
 The page uses Stet's look, icons, dialog, menus, shortcuts, toasts and undo. Toasts are only for links and failed saves, since the game's messages change with every move of the aim and belong in one fixed line. It leaves out tabs for a floe's size and ridges, since a small window has no room for a row of them. It leaves out tooltips, since the buttons show their labels wherever there's room, and a phone can't hover.

@@ -25,6 +25,11 @@ canvas { position: fixed; inset: 0; width: 100%; height: 100%; }
 .toasts { --toasts-inset: auto 12px var(--below-top-bar) auto; }
 .toasts, .toast { pointer-events: none; }
 .toast button { pointer-events: auto; }
+.toast button:empty { display: none; }
+
+/* After a win, notices begin at the card's edge and pile up away from it. */
+:root:has(#card-room) .toasts { --toasts-inset: auto 12px calc(14px + var(--card-height)) auto; max-height: none; }
+:root:has(#card-room.high) .toasts { --toasts-inset: calc(var(--below-top-bar) + var(--card-height)) 12px auto auto; }
 
 /* The bars */
 

@@ -57,6 +57,6 @@ view Page() {
     if @overlay == :levels { <LevelPicker on.close={@overlay = none}/> }
     if @overlay == :help { <Help on.close={@overlay = none}/> }
     <dialog.ConfirmDialog/>
-    <toasts.ToastList/>
+    <toasts.ToastList style.--card-height="{stage.card_height}px"/>
   </main>
 }

@@ -22,6 +22,7 @@ import ./rules/geometry { Vector }
 import ./rules/lagoon { height, width }
 import ./rules/score { most_stars, stars_for }
 import ./stars { Stars }
+import ./unsaved
 
 pub view LevelPicker(on.close) {
   fn pick(course: Course) {
@@ -132,7 +133,7 @@ view MyLevels(on.pick: Course) {
     <h3>"My levels"</h3>
     if my_levels.has_failed {
       <p class="alert danger">
-        "{my_levels.failure} Until you leave the page, you can still play them and copy their links."
+        "{unsaved.Item.my_levels.failure} Until you leave the page, you can still play them and copy their links."
       </p>
     }
     if my_levels.entries.is_empty() {

@@ -1,9 +1,9 @@
 // The levels that the player has saved or been sent, which are kept in the browser.
 import storage
-import widgets/toasts
 import ./kept
 import ./levels/made { Design, Made, Title }
 import ./levels/shelf { Entry, Shelf, Standing, listed_as }
+import ./unsaved
 
 live shelf = storage.slot("my_levels", Shelf(), shows_notice: false)
 
@@ -11,8 +11,6 @@ pub live entries = @shelf.value.entries()
 
 // A change that couldn't be saved still holds until the page is closed.
 pub live has_failed = @shelf.has_failed
-
-pub const failure = "This browser couldn't save My levels."
 
 // A level that another tab deletes can be finished here, under the title that it last had.
 var last_titles = Map<Entry, Title>()
@@ -63,6 +61,4 @@ pub fn record(entry: Entry, turns: Int) {
   report_failure()
 }
 
-fn report_failure() {
-  if @has_failed { toasts.show(failure, kind: :error, duration: 10s) }
-}
+fn report_failure() { unsaved.report(:my_levels, @has_failed) }

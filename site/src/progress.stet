@@ -8,8 +8,9 @@ import ./levels/levels { levels }
 import ./levels/shelf { Entry }
 import ./my_levels
 import ./rules/score { Bests, stars_for }
+import ./unsaved
 
-live bests = storage.slot("bests", Bests {})
+live bests = storage.slot("bests", Bests {}, shows_notice: false)
 
 pub live total_stars = levels.sum(level => stars_of(level))
 
@@ -28,8 +29,15 @@ pub fn record_win(attempt: Attempt) {
 
   turns = attempt.ending.turns()
   match attempt.course {
-    :numbered(index) => @bests.change(it => it.record(levels[index].title, turns))
+    :numbered(index) => record_best(levels[index], turns)
     :made(made, serial) => my_levels.record(Entry { filed: made.design, serial }, turns)
     :trial(_, plan) => editor.record_win(plan, attempt.launches)
   }
+}
+
+// Any win tries the save again, but only a new best has anything new to lose.
+fn record_best(level: Level, turns: Int) {
+  before = best_of(level)
+  @bests.change(it => it.record(level.title, turns))
+  if best_of(level) != before or not @bests.has_failed { unsaved.report(:best, @bests.has_failed) }
 }

@@ -2,14 +2,18 @@
 import browser
 import random
 import storage
+import ./unsaved
 
-live muting = storage.slot("is_muted", false)
+live muting = storage.slot("is_muted", false, shows_notice: false)
 pub live is_on = not @muting.value
 
 // A browser allows sound only after a click or a key press, so this is made for the first one.
 var audio: AudioContext? = none
 
-pub fn toggle() { @muting.set(@is_on) }
+pub fn toggle() {
+  @muting.set(@is_on)
+  unsaved.report(:sound, @muting.has_failed)
+}
 
 // A lighter penguin has a higher voice.
 pub fn launch(mass: F64) {

@@ -31,6 +31,7 @@ pub live is_turned = @centered.is_turned
 
 // The result card's height, and the part of the window that it shares with the family.
 var card: (Size, Span)? = none
+pub live card_height = if @card is some((height, _)) { height } else { 0 }
 
 // After a win, the card and the lagoon are placed for where the family will be once the ice stops.
 live family = family_spans(@centered, play.ending)
