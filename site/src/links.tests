@@ -40,10 +40,14 @@ test "a link opens its level, which keeps its game through a reload and the same
   expect text(tab, "#level") == "7. Cold Plunge" and turns(tab) == 1
 }
 
-test "a link that's cut short, has the wrong par or is unsound changes nothing" {
+// This is Twin, with Mabel 9223372036854775807 units east of her floe's middle.
+const far_east = "/#level=YXII-IRsLT5t2XB2fERUd2luAYXoOR1CiFGziOPwogT4UYut-LImywAf_________38AwMZSARQYUMDmiMCyxQBgogVPPv9ui634spj7SAAAAAAAAAAAGPAZhgEZcgEZDgFIAQEAAAAAAAEZQAEZ7gIZQAEZVAGhA4MWXYjK-AAYTgk"
+
+test "a link that's cut short, has the wrong par, is unsound or is out of range changes nothing" {
   set_time_limit(120s)
   whole = link_to(twin)
   link = each(
+    Text(far_east),
     Text(whole[..whole.size / 2 + 4]),
     link_to(Design { ..ridgeless, par: 1 }),
     link_to(overlapping),
