@@ -16,6 +16,8 @@ fn sealed(body: [u8]) -> Text {
 
 // This is none if the code is damaged, or its level breaks a limit.
 pub fn design_in(code: Str) -> Design? {
+  claim never panics
+
   whole = try codec.from_base64_exact(code, codec.base64_url_safe)
   checksum = try whole.be32(0)
   body = whole[4..]

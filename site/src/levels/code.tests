@@ -1,7 +1,8 @@
 import ../rules/family { Member }
 import ./level { aim, penguin, plate, rock }
+import ./made { Made }
 import ./plan { Compass, Plan }
-import ./samples { boat, ridgeless, twin }
+import ./samples { boat, largest, ridgeless, twin }
 
 test "a level comes back from its code" {
   design = each(twin, ridgeless, boat)
@@ -26,6 +27,28 @@ test "a code whose level breaks a limit holds none, even with a good checksum" {
   expect design_in(forged(twin, [25, 14, 1], [25, 105, 1])) is none
   expect design_in(forged(twin, "Twin", "Tw n"))?.title == "Tw n"
   expect design_in(forged(twin, "Twin", "    ")) is none
+}
+
+// From 2^32 - 1 up to 2^64 - 1, in the format's own spelling, and then the same below zero.
+fn huge_numbers() -> List<List<u8>> {
+  sizes = ["ffffffff", "00000000000020", "00ffffffffffff7f", "ffffffffffffff7f", "ffffffffffffffff"]
+  sizes.flat_map(size => {
+    digits = codec.from_hex(size) else panic("it's hex")
+    [23, 55].map(kind => concat([[u8(kind + digits.size)], digits]))
+  })
+}
+
+test "a code with a huge number in place of any part holds no level, even with a good checksum" {
+  set_time_limit(120s)
+  body = bytes.encode(each(twin, largest))
+  for number in huge_numbers() {
+    for at in 0..body.size {
+      for end in at + 1..=min(at + 3, body.size) {
+        design = design_in(sealed(concat([body[..at], number, body[end..]]))) else continue
+        expect Made.checked(design) is none
+      }
+    }
+  }
 }
 
 test "a code that's cut short, added to or changed anywhere holds no level" {

@@ -51,6 +51,7 @@ spec fn has_footing(plan: Plan, floes: [Floe]) -> Bool {
 
 pub fn troubles(plan: Plan) -> List<Trouble> {
   claim result.is_empty() == is_sound(plan)
+  claim never panics
 
   lagoon = plan.lagoon()
   var found = ice_troubles(lagoon) + penguin_troubles(plan, lagoon.floes)
