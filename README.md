@@ -38,13 +38,13 @@ It's written in Stet, whose pages are experimental, and it has only been tried i
 - **Rename** asks for a new title for any level in My levels, with the editor's limits. Enter confirms it, and Escape or Cancel changes nothing. The level keeps its place, layout, par, hints and best, a game on it goes on in any tab, and the draft isn't changed. Copy link then gives the new title, and earlier links keep the old one. If saving fails, the page says so, and the new title holds until you leave the page.
 - **Delete** asks first, and removes the level and its best. If it was open, the first level not yet won opens.
 - **Copy link** gives a link that holds the whole level in under 2,000 characters, and needs no server. If copying is refused, the link is shown. Opening it adds the level to My levels, and acts like picking it there.
-- A link that's damaged, breaks a limit, has an unsound layout, or whose hints don't win in its par, shows "That link isn't a level that can be played." It changes nothing.
+- A link that's damaged, breaks a limit, has a number that's out of range, has an unsound layout, or whose hints don't win in its par, shows "That link isn't a level that can be played." It changes nothing.
 
 To move a piece, drag it, or choose it and use the arrow keys. A drag on open water moves the chosen piece, which helps on a small screen. The bottom bar chooses a piece, removes it, and has a floe's size and ridges. Width is from east to west, which is down the screen in a tall window.
 
 ## The rules, and how they're checked
 
-The proofs are about calls that return. They don't rule out a panic, or a turn that never ends. They also stop at the geometry, which the claims share with the code: measuring a distance, turning a spot with its floe, and telling whether a point is on a floe or inside the shore. That's only tested, and so are the numbers, such as a penguin's width and the length of a skim.
+The proofs are about calls that return. Except where a row says so, they don't rule out a panic, and none rules out a turn that never ends. They also stop at the geometry, which the claims share with the code: measuring a distance, turning a spot with its floe, and telling whether a point is on a floe or inside the shore. That's only tested, and so are the numbers, such as a penguin's width and the length of a skim.
 
 | Rule | Proved | Only tested |
 |-|-|-|
@@ -65,6 +65,7 @@ For made levels, the proofs cover each change to My levels or the draft, taken b
 |-|-|-|
 | A level that's saved, or opened from a link, can be won in exactly its par by its hints. | A level can't be added to My levels or played from there unless its layout is sound, and its hints gather the family in exactly its par, of 20 at most. No level that meets those conditions fails the check, and the check skips no piece or pair of pieces. | Whether two shapes overlap, which is compared with the referee's geometry. That Hint aims those launches. |
 | A link gives exactly the level. | The text that a link holds reads back as that same level. | Its trip through the address, its length, and that a damaged one is refused, which goes by a checksum. |
+| No link can crash the page. | Reading any text as a level never panics, and nor does checking whether any layout is sound, whatever its numbers. | Playing a link's hints on a sound layout, and drawing it. Huge numbers are tried in every part of a link. |
 | Making, opening or deleting a level never loses or earns a best on another. | Adding a level, deleting it or recording its win changes no other in My levels, and adding one again keeps its best. A new level starts with no best. Delete goes ahead only after a yes. Trying a draft never saves it as the game in progress. | That nothing but a win records a best, and nothing but Delete removes a level. |
 | A win never earns a best on another level. | A game knows its level by a serial number, and no change to My levels gives one out twice. Recording a win changes only the level that has that number, and nothing if it has gone. The kept game reads back with the same number. | That the page records a win under its game's number, before and after a reload. Numbers are drawn at random, so a level that was never saved has a one in a billion chance of sharing one. |
 | A renamed level has the same layout, par, hints and best. | Renaming gives the level exactly that title, unless it's taken or the level has gone, and changes no other. Every level keeps its place, layout, par, hints and best. Adding, renaming, deleting or winning a level never lists one twice. | That the title is the one that was typed, and that the list, the top bar and Copy link give it. |

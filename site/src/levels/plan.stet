@@ -97,21 +97,22 @@ pub fn Plan.pieces(self) -> List<Piece> {
     + List.filled_by(@penguins.size, i => Piece.penguin(i))
 }
 
-// This is measured from the lagoon's corner.
-pub fn Plan.place_of(self, piece: Piece) -> (Int, Int) {
+// This is measured from the lagoon's corner. A link may put a penguin any distance from its floe, so
+// the two are added as vectors, which can't overflow.
+pub fn Plan.point_of(self, piece: Piece) -> Vector {
   match piece {
-    :floe(i) => (@plates[i].x, @plates[i].y)
-    :rock(i) => (@rocks[i].x, @rocks[i].y)
+    :floe(i) => at(@plates[i].x, @plates[i].y)
+    :rock(i) => at(@rocks[i].x, @rocks[i].y)
     :penguin(i) => {
       Stand { floe, x, y, .. } = @penguins[i]
-      if floe is some(under) { (@plates[under].x + x, @plates[under].y + y) } else { (x, y) }
+      if floe is some(under) { at(@plates[under].x, @plates[under].y) + at(x, y) } else { at(x, y) }
     }
   }
 }
 
-pub fn Plan.point_of(self, piece: Piece) -> Vector {
-  (x, y) = @place_of(piece)
-  at(x, y)
+pub fn Plan.place_of(self, piece: Piece) -> (Int, Int) {
+  point = @point_of(piece)
+  (point.x.to_int_clamped(), point.y.to_int_clamped())
 }
 
 // Everyone has to be on a floe.
