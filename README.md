@@ -2,7 +2,7 @@
 
 A puzzle in twelve levels, and any that you make, drawn on a canvas. Slide the penguins one at a time until the whole family stands on one floe. Pushing off sends a floe backward, and a stop carries one along and turns it, so each launch opens some routes and closes others.
 
-It's written in Stet, whose pages are experimental, and it has only been tried in Chromium.
+It's written in Stet, whose pages are experimental, and it has only been tried in Chromium. It has some [known limits](#known-limits).
 
     stet run --watch    # serves it at http://127.0.0.1:8080, and needs Node 22.15 or later
     stet test           # the page tests need Chromium
@@ -33,14 +33,14 @@ It's written in Stet, whose pages are experimental, and it has only been tried i
 - A layout is unsound if a floe overlaps a floe, a rock or the slush, a penguin is off the ice or overlaps a ridge or penguin, or the family is already together. The editor marks and names the trouble.
 - **Undo** takes back each edit, or whole drag. So does Ctrl+Z, or Cmd+Z on a Mac, anywhere in the editor but the title field. Behind a dialog it does nothing. The browser's own undo and redo change the title only while it has the focus, which a drag takes away.
 - There's one draft, and a reload keeps it. **Keep editing** in Levels returns to it, and replacing an unsaved one asks first. Leaving the editor returns to the game in progress, untouched.
-- **Try it** plays a sound layout by the usual rules, with no hint, par, stars or best. A win in 20 turns or fewer enables Save. The fewest turns become the par, and those launches become the hints. On a tie, the first win stays. After any edit but the title it must be won again, though undoing the edit brings the win back.
+- **Try it** plays a sound layout by the usual rules, with no hint, par, stars or best. A win in 20 turns or fewer enables Save, unless another tab has changed the layout meanwhile. The fewest turns become the par, and those launches become the hints. On a tie, the first win stays. After any edit but the title it must be won again, though undoing the edit brings the win back.
 - **Save** adds the level to My levels, where it plays like the twelve, but its stars aren't in the total of 36. Two made levels are the same only if title, layout and hints all match. The same one is never listed twice, and different ones never share a best or a kept game, with each other or with the twelve. If saving fails, the page says so, and the level can still be played and sent.
 - **Rename** asks for a new title for any level in My levels, with the editor's limits. Enter confirms it, and Escape or Cancel changes nothing. The level keeps its place, layout, par, hints and best, a game on it goes on in any tab, and the draft isn't changed. Copy link then gives the new title, and earlier links keep the old one. If saving fails, the page says so, and the new title holds until you leave the page.
 - **Delete** asks first, and removes the level and its best. If it was open, the first level not yet won opens.
 - **Copy link** gives a link that holds the whole level in under 2,000 characters, and needs no server. If copying is refused, the link is shown. Opening it adds the level to My levels, and acts like picking it there.
 - A link that's damaged, breaks a limit, has a number that's out of range, has an unsound layout, or whose hints don't win in its par, shows "That link isn't a level that can be played." It changes nothing.
 
-To move a piece, drag it, or choose it and use the arrow keys. A drag on open water moves the chosen piece, which helps on a small screen. The bottom bar chooses a piece, removes it, and has a floe's size and ridges. Width is from east to west, which is down the screen in a tall window.
+To move a piece, drag it, or choose it and use the arrow keys, once the focus is off the title and the bottom bar's list. A drag on open water moves the chosen piece, which helps on a small screen. The bottom bar chooses a piece, removes it, and has a floe's size and ridges. Width is from east to west, which is down the screen in a tall window.
 
 ## The rules, and how they're checked
 
@@ -82,6 +82,15 @@ A referee in site/src/levels/ watches about two thousand random launches on the 
 
 Page tests play by mouse, touch and keys, and read back the words, the figures and pixels of the canvas. They check that the bars stay off the lagoon, and notices off the card's buttons, in windows down to 320 by 568, either way up, and find the family on the canvas after wins by the hints, against the shore and spread over the largest floe. They run the code for the sounds, but nobody has listened to those.
 
+### Known limits
+
+- A title may be made of a character that draws nothing, such as U+2800.
+- Once a save of My levels has failed and another tab has saved them, the first tab's saves may fail until it's reloaded.
+- If one stored level can't be read, My levels shows none.
+- A trial's win doesn't count if another tab has changed the layout, whatever reason the card gives.
+- The arrow keys and Z don't reach the lagoon while the editor's list of pieces has the focus.
+- The bars are laid out for the browser's usual text size. What this page says about fitting a window is for that size.
+
 ### Where the brief was silent
 
 - A penguin skims over water for about a quarter of a second before it falls in. A rock, the slush at the lagoon's edge, or a hit while it's over water drops it in at once.
@@ -98,7 +107,7 @@ Page tests play by mouse, touch and keys, and read back the words, the figures a
 - If the browser can't save a game, play goes on without a notice. The game that was kept before is dropped, so that a reload never brings back an earlier one.
 - A penguin is on the ice if the point that it stands on is. A rock may overlap a rock or the slush. The middle of every piece that's moved stays in the lagoon.
 - A floe can't be removed if that would leave fewer than two penguins. Sizes change by 10, and a floe's uneven outline depends on its size.
-- A title's characters are Unicode code points, so a flag counts as two. It's blank if it has only spaces and invisible characters, and is otherwise kept just as it's typed.
+- A title's characters are Unicode code points, so a flag counts as two. It's blank if it has only spaces and what Unicode calls ignorable characters, such as U+200B, and is otherwise kept just as it's typed.
 - Save leaves the editor, and shows the level in Levels without opening it. The draft stays, and counts as saved while that very level is in My levels.
 - A reload leaves the editor or a trial, and forgets the editor's Undo steps, but not the draft's win. Tabs share the one draft, and an edit in one clears Undo in the others.
 - A turn that's playing out when the editor opens counts whole. A trial's winning turn counts only once the family is gathered.
