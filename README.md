@@ -67,7 +67,7 @@ For made levels, the proofs cover each change to My levels or the draft, taken b
 | A link gives exactly the level. | The text that a link holds reads back as that same level. | Its trip through the address, its length, and that a damaged one is refused, which goes by a checksum. |
 | No link can crash the page. | Reading any text as a level never panics, and nor does checking whether any layout is sound, whatever its numbers. | Playing a link's hints on a sound layout, and drawing it. Huge numbers are tried in every part of a link. |
 | Making, opening or deleting a level never loses or earns a best on another. | Adding a level, deleting it or recording its win changes no other in My levels, and adding one again keeps its best. A new level starts with no best. Delete goes ahead only after a yes. Trying a draft never saves it as the game in progress. | That nothing but a win records a best, and nothing but Delete removes a level. |
-| A win never earns a best on another level. | A game knows its level by a serial number, and no change to My levels gives one out twice. Recording a win changes only the level that has that number, and nothing if it has gone. The kept game reads back with the same number. | That the page records a win under its game's number, before and after a reload. Numbers are drawn at random, so a level that was never saved has a one in a billion chance of sharing one. |
+| A win never earns a best on another level. | A game knows its level by the design that it's filed under and a serial number, and each level that's added gets a higher number than any before. Recording a win changes only that level, and nothing if it has gone. The kept game reads back with the same number. | That the page records a win under its game's number, before and after a reload. The numbers go up by random steps, so a level that couldn't be saved shares one with another tab's only by a chance of one in a billion. |
 | A renamed level has the same layout, par, hints and best. | Renaming gives the level exactly that title, unless it's taken or the level has gone, and changes no other. Every level keeps its place, layout, par, hints and best. Adding, renaming, deleting or winning a level never lists one twice. | That the title is the one that was typed, and that the list, the top bar and Copy link give it. |
 | Renaming never restarts or loses the game in progress. | Only that a game still finds its level in My levels after a rename. | That the game goes on with its turns and Undo, and comes back after a reload, even if another tab renames its level or the new title can't be saved. |
 | The fewest turns become the par. | A draft takes a win only if it has 20 turns or fewer, and fewer than the one it has. A change of layout drops the win, and a change of title keeps it. Going back to an earlier layout brings back that one's win. | Which draft Undo goes back to, what each edit does to the layout, and when Save is enabled. |
