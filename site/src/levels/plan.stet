@@ -97,8 +97,8 @@ pub fn Plan.pieces(self) -> List<Piece> {
     + List.filled_by(@penguins.size, i => Piece.penguin(i))
 }
 
-// This is measured from the lagoon's corner. A link may put a penguin any distance from its floe, so
-// the two are added as vectors, which can't overflow.
+// This is measured from the lagoon's corner. A link may put a penguin any distance from its floe,
+// so the two are added as vectors, which can't overflow.
 pub fn Plan.point_of(self, piece: Piece) -> Vector {
   match piece {
     :floe(i) => at(@plates[i].x, @plates[i].y)
