@@ -2,6 +2,7 @@
 import test_tabs { BrowserTab, TestColor, css, open_blank_tab, wait }
 import ./levels/code { code_of }
 import ./levels/made { Design }
+import ./levels/plan { Plan }
 import ./rules/aim { Aim }
 import ./rules/forecast { forecast }
 import ./rules/game { Game }
@@ -57,6 +58,17 @@ pub fn launch(tab: BrowserTab, edit game: Game, aim: Aim) {
   game = (forecast(game, aim) else panic("the game is won")).after
 }
 
+// Plays whole turns from the start of a layout that's on the screen, and returns how they end.
+pub fn play_turns(tab: BrowserTab, plan: Plan, launches: [Aim]) -> Game {
+  var game = plan.start()
+  for aim in launches {
+    launch(tab, edit game, aim)
+    settle()
+  }
+
+  game
+}
+
 pub fn follow_hint(tab: BrowserTab) {
   tab.click("Hint")
   tab.click("Launch")
@@ -107,12 +119,45 @@ pub fn pick_made(tab: BrowserTab, title: Str) {
   tab.click(css("#my-levels strong", text: title))
 }
 
+// Returns whether Levels was open already, as it is after Save.
+fn open_levels(tab: BrowserTab) -> Bool {
+  was_open = tab.is_visible(css("#my-levels"))
+  if not was_open { tab.click("Levels") }
+  was_open
+}
+
+// Copies the link of one of My levels, and returns it as an address that a tab can visit. `place`
+// counts from 1. This leaves Levels open or closed, as it was.
+pub fn copied_link(tab: BrowserTab, place: Int = 1) -> Text {
+  was_open = open_levels(tab)
+  tab.click(css(".made:nth-child({place}) button", text: "Copy link"))
+  if not was_open { tab.click("Close") }
+  link = tab.copied() else panic("nothing was copied")
+  expect link.size < 2000
+  "/#{link.cut('#').1 else panic("it has no level")}"
+}
+
+// This leaves Levels open.
+pub fn delete_made(tab: BrowserTab, title: Str, answer: Str = "Delete") {
+  _ = open_levels(tab)
+  tab.click(css(".made[aria-label='{title}'] [aria-label=Delete]"))
+  expect tab.is_visible("Delete “{title}”?")
+  tab.click(css(".confirm button", text: answer))
+}
+
 pub fn make_level(tab: BrowserTab) {
   for button in ["Levels", "Make a level"] { tab.click(button) }
 }
 
 pub fn keep_editing(tab: BrowserTab) {
   for button in ["Levels", "Keep editing"] { tab.click(button) }
+}
+
+// Goes from the editor to a trial of its layout, wins that, and comes back.
+pub fn win_trial(tab: BrowserTab, plan: Plan, launches: [Aim]) {
+  tab.click("Try it")
+  _ = play_turns(tab, plan, launches)
+  tab.click("Back to editor")
 }
 
 // Drags a piece in the editor.

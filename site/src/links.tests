@@ -1,7 +1,7 @@
 import test_tabs { BrowserTab, css, open_blank_tab }
 import ./helpers {
-  color_at, follow_hint, launch, link_to, listed, open_game, pick_level, pick_made, settle, text,
-  turns,
+  color_at, follow_hint, link_to, listed, open_game, pick_level, pick_made, play_turns, settle,
+  text, turns,
 }
 import ./levels/level { aim }
 import ./levels/made { Design }
@@ -70,9 +70,7 @@ test "a made level has its own best and kept game, whatever its title" {
   set_time_limit(120s)
   tab = open_game(address: link_to(ridgeless))
   expect text(tab, "#level") == "First Slide" and turns(tab) == 0 and text(tab, "#par") == "2"
-  var game = ridgeless.plan.start()
-  launch(tab, edit game, aim(0, 95, 9))
-  settle()
+  _ = play_turns(tab, ridgeless.plan, [aim(0, 95, 9)])
   expect text(tab, "#result") == "1 turn, and nobody got wet. You beat the par of 2!"
   tab.click("See my levels")
   expect text(tab, "#level-1 small") == "Par 1" and text(tab, "#total-stars") == "0 of 36 stars"
@@ -91,9 +89,7 @@ test "a made level has its own best and kept game, whatever its title" {
 test "a made level is played like the twelve, and a win that a reload cut short counts" {
   set_time_limit(120s)
   tab = open_game(address: link_to(twin))
-  var game = twin.plan.start()
-  launch(tab, edit game, aim(1, 80, 1))
-  settle()
+  _ = play_turns(tab, twin.plan, [aim(1, 80, 1)])
   pick_made(tab, "Twin")
   expect turns(tab) == 1
   for button in ["Hint", "Start over", "Undo"] { tab.click(button) }

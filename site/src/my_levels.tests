@@ -1,17 +1,9 @@
-import test_tabs { BrowserTab, css, in_row }
-import ./helpers { follow_hint, link_to, listed, open_game, pick_level, text, turns }
+import test_tabs { css, in_row }
+import ./helpers { delete_made, follow_hint, link_to, listed, open_game, pick_level, text, turns }
 import ./levels/samples { ridgeless, twin }
 import ./links { Copier }
 
 with test_tabs
-
-// Levels stays open.
-fn delete(tab: BrowserTab, title: Str, answer: Str = "Delete") {
-  tab.click("Levels")
-  tab.click(css(".made[aria-label='{title}'] [aria-label=Delete]"))
-  expect tab.is_visible("Delete “{title}”?")
-  tab.click(css(".confirm button", text: answer))
-}
 
 test "Copy link copies the whole address of that level" {
   set_time_limit(120s)
@@ -49,10 +41,10 @@ test "Delete asks first, and takes the level's best, and no other's" {
     follow_hint(tab)
   }
 
-  delete(tab, "First Slide", answer: "Cancel")
+  delete_made(tab, "First Slide", answer: "Cancel")
   tab.click("Close")
   expect listed(tab) == ["Twin Best 1, par 1", "First Slide Best 2, par 2"]
-  delete(tab, "First Slide")
+  delete_made(tab, "First Slide")
   expect text(tab, "#level-1 small") == "Best 1, par 1"
   tab.click("Close")
   expect text(tab, "#level") == "2. Safe Flippers" and tab.is_disabled("Undo")
@@ -67,7 +59,7 @@ test "deleting a level that isn't open leaves the game as it is" {
   tab = open_game(address: link_to(twin))
   pick_level(tab, 7)
   follow_hint(tab)
-  delete(tab, "Twin")
+  delete_made(tab, "Twin")
   tab.reload()
   expect text(tab, "#level") == "7. Cold Plunge" and turns(tab) == 1 and listed(tab).is_empty()
 }
@@ -78,7 +70,7 @@ test "a deleted level's winning game isn't kept" {
   follow_hint(tab)
   tab.reload()
   expect tab.stored(:local, "game") is not none
-  delete(tab, "Twin")
+  delete_made(tab, "Twin")
   expect tab.stored(:local, "game") is none
 }
 
@@ -86,7 +78,7 @@ test "a level that another tab has deleted can be finished, but a win doesn't br
   set_time_limit(120s)
   first = open_game(address: link_to(twin))
   second = open_game()
-  delete(second, "Twin")
+  delete_made(second, "Twin")
   follow_hint(first)
   expect text(first, "#result") == "1 turn, and nobody got wet. That's par."
   first.reload()

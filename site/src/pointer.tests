@@ -1,10 +1,11 @@
 import test_tabs { css, wait }
 import ./helpers {
-  drag, is_mabel_at, is_snow_at, lagoon, launch, message, open_game, pick_level, point_at, settle,
-  take_aim, turns,
+  drag, is_mabel_at, is_snow_at, lagoon, message, open_game, pick_level, play_turns, point_at,
+  settle, take_aim, turns,
 }
 import ./levels/level { aim }
 import ./levels/levels { levels }
+import ./levels/samples { pip_against_dot }
 import ./rules/geometry { direction }
 
 with test_tabs
@@ -159,15 +160,7 @@ test "the preview shows a fall where there's no room to stand, and it costs the 
   set_time_limit(120s)
   tab = open_game()
   pick_level(tab, 8)
-  var game = levels[7].start()
-  for next in [
-    aim(1, 59, 10), aim(2, 195, 10), aim(1, 116, 9), aim(1, 106, 7), aim(3, 344, 10),
-    aim(4, 269, 10), aim(0, 119, 2), aim(4, 254, 5), aim(0, 107, 1),
-  ] {
-    launch(tab, edit game, next)
-    settle()
-  }
-
+  game = play_turns(tab, levels[7].plan, pip_against_dot)
   expect turns(tab) == 13
   take_aim(tab, game, aim(2, 221, 3))
   expect message(tab) == "Strength 3: Pip will fall in, which costs an extra turn."

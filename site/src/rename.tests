@@ -1,8 +1,8 @@
 import json
 import test_tabs { BrowserTab, css }
 import ./helpers {
-  follow_hint, keep_editing, launch, link_to, listed, make_level, open_game, pick_level, pick_made,
-  press_button, settle, tap, text, turns,
+  copied_link, delete_made, follow_hint, keep_editing, link_to, listed, make_level, open_game,
+  pick_level, pick_made, press_button, settle, tap, text, turns, win_trial,
 }
 import ./levels/made { Design }
 import ./levels/samples { boat, ridgeless, twin }
@@ -16,14 +16,7 @@ const plain_boat = Design { ..boat, title: "Boat" }
 fn save(tab: BrowserTab, number: Int, design: Design) {
   pick_level(tab, number)
   make_level(tab)
-  tab.click("Try it")
-  var game = design.plan.start()
-  for aim in design.hints {
-    launch(tab, edit game, aim)
-    settle()
-  }
-
-  tab.click("Back to editor")
+  win_trial(tab, design.plan, design.hints)
   tab.type("Title", design.title)
   for button in ["Save", "Close"] { tab.click(button) }
 }
@@ -39,12 +32,6 @@ fn rename(tab: BrowserTab, place: Int, title: Str) {
   for button in ["Levels", css("#rename-{place}")] { tab.click(button) }
   tab.type("Title", title)
   for button in [confirm, "Close"] { tab.click(button) }
-}
-
-fn copied_link(tab: BrowserTab) -> Text {
-  for button in ["Levels", "Copy link", "Close"] { tab.click(button) }
-  link = tab.copied() else panic("nothing was copied")
-  "/#{link.cut('#').1 else panic("it has no level")}"
 }
 
 test "a renamed level keeps its place, its best and its stars" {
@@ -296,19 +283,10 @@ test "if another tab deletes a renamed level, its game keeps the title, and Rena
   rename(first, 1, "Gift")
   for button in ["Levels", "Rename"] { first.click(button) }
   second = open_game()
-  for button in ["Levels", "Delete", css(".confirm button", text: "Delete")] {
-    second.click(button)
-  }
-
+  delete_made(second, "Gift")
   expect not first.is_visible(css("form")) and text(first, "#level") == "Gift"
   first.click("Close")
   expect listed(first).is_empty()
-}
-
-// Deletes the last of My levels, and leaves Levels open.
-fn delete_last(tab: BrowserTab) {
-  for button in ["Levels", css(".made:last-child [aria-label=Delete]")] { tab.click(button) }
-  tab.click(css(".confirm button", text: "Delete"))
 }
 
 test "a game on a renamed level that's deleted earns no best when its old link is opened" {
@@ -316,7 +294,7 @@ test "a game on a renamed level that's deleted earns no best when its old link i
   first = open_game(address: link_to(twin))
   rename(first, 1, "Gift")
   second = open_game()
-  delete_last(second)
+  delete_made(second, "Gift")
   second.visit(link_to(twin))
   expect text(first, "#level") == "Gift"
   follow_hint(first)
@@ -341,7 +319,7 @@ test "whatever is added after a game's level has gone, neither a win nor a reloa
   rename(first, 1, "Gift")
   first.set_storage_full(false)
   second = open_game()
-  if loss == :deleted { delete_last(second) }
+  if loss == :deleted { delete_made(second, "Gift") }
   second.visit(link_to(Design { ..twin, title }))
   for button in ["Hint", "Launch"] { first.click(button) }
   if waits_for_win { settle() }

@@ -3,7 +3,7 @@ import test_tabs { BoundingBox, BrowserTab, TestColor, css, wait }
 import ./attempt { replay }
 import ./levels/level { aim }
 import ./helpers {
-  drag, follow_hint, lagoon, launch, north_shore, open_game, pick_level, settle, text,
+  drag, follow_hint, lagoon, north_shore, open_game, pick_level, play_turns, settle, text,
 }
 import ./picture/camera { Camera }
 import ./picture/figure { scarf_color }
@@ -217,12 +217,7 @@ test "the whole family can be seen in any window, even against the shore or spre
   )
   tab = open_game(is_touch: true)
   pick_level(tab, index + 1)
-  var game = levels[index].start()
-  for next in launches {
-    launch(tab, edit game, next)
-    settle()
-  }
-
+  game = play_turns(tab, levels[index].plan, launches)
   for (width, height) in windows { expect_clear_view(tab, game, width, height) }
 }
 

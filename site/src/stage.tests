@@ -1,7 +1,7 @@
 import test_tabs { BrowserTab, TestColor, wait }
 import ./helpers {
   color_at, drag, is_mabel_at, is_snow_at, lagoon, launch, north_shore, open_game, pick_level,
-  point_at, settle, turns,
+  play_turns, point_at, settle, turns,
 }
 import ./levels/level { aim }
 import ./levels/levels { levels }
@@ -72,9 +72,7 @@ test "Bruno is drawn faintly while he swims under a rock, and climbs out beyond 
   set_time_limit(120s)
   tab = open_game()
   pick_level(tab, 6)
-  var game = levels[5].start()
-  launch(tab, edit game, aim(0, 166, 10))
-  settle()
+  var game = play_turns(tab, levels[5].plan, [aim(0, 166, 10)])
   bare_rock = greenness_at(tab, 535, 482)
   launch(tab, edit game, aim(0, 187, 7))
   wait(2s)

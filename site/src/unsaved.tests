@@ -1,5 +1,5 @@
 import test_tabs { BrowserTab, css, wait }
-import ./helpers { follow_hint, launch, link_to, make_level, open_game, settle, text }
+import ./helpers { follow_hint, link_to, make_level, open_game, play_turns, text }
 import ./levels/level { aim }
 import ./levels/made { Design }
 import ./levels/plan { Plan, Plate }
@@ -75,9 +75,7 @@ test "however many saves fail, no notice covers a button of any card, at either 
     :trial => {
       make_level(tab)
       tab.click("Try it")
-      var game = twin.plan.start()
-      launch(tab, edit game, twin.hints[0])
-      settle()
+      _ = play_turns(tab, twin.plan, twin.hints)
     }
   }
 
@@ -103,12 +101,7 @@ test "every better best brings its notice, on one of the twelve or a made level"
   tab = open_game(address: each("/", link_to(twin)))
   tab.set_storage_full(true)
   for wasted in [2, 1, 0] {
-    var game = twin.plan.start()
-    for next in List.filled(wasted, aim(1, 80, 1)) + twin.hints {
-      launch(tab, edit game, next)
-      settle()
-    }
-
+    game = play_turns(tab, twin.plan, List.filled(wasted, aim(1, 80, 1)) + twin.hints)
     expect game.turns() == wasted + 1 and tab.has_text(css(any_notice), "couldn't")
     for button in ["Dismiss", "Play again"] { tab.click(button) }
   }

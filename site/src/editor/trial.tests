@@ -1,45 +1,20 @@
 // The way from a draft to a level: trying it, winning and saving.
 import test_tabs { BrowserTab, css }
 import ../helpers {
-  follow_hint, is_mabel_at, keep_editing, launch, link_to, listed, make_level, message, move_piece,
-  open_game, pick_level, settle, text, turns,
+  copied_link, delete_made, follow_hint, is_mabel_at, keep_editing, link_to, listed, make_level,
+  message, move_piece, open_game, pick_level, play_turns, text, turns, win_trial,
 }
 import ../levels/edits { edited }
 import ../levels/level { aim }
 import ../levels/made { Design }
-import ../levels/plan { Plan }
 import ../levels/samples { boat, ridgeless, twin }
-import ../rules/aim as aiming { Aim }
 
 with test_tabs
-
-// Plays these launches from the start of a layout that's on the screen.
-fn play(tab: BrowserTab, plan: Plan, launches: [Aim]) {
-  var game = plan.start()
-  for next in launches {
-    launch(tab, edit game, next)
-    settle()
-  }
-}
-
-fn win(tab: BrowserTab, plan: Plan, launches: [Aim]) {
-  tab.click("Try it")
-  play(tab, plan, launches)
-  tab.click("Back to editor")
-}
 
 fn make_ridgeless(tab: BrowserTab) {
   make_level(tab)
   tab.type("Piece", "Floe 2")
   for side in ["Northeast", "East", "Southeast"] { tab.click("{side} ridge") }
-}
-
-// This is for after Save, when Levels is open.
-fn copied_link(tab: BrowserTab) -> Text {
-  tab.click("Copy link")
-  link = tab.copied() else panic("nothing was copied")
-  expect link.size < 2000
-  "/#{link.cut('#').1 else panic("it has no level")}"
 }
 
 test "a copy that's won can be saved and played, and earns nothing on the level it came from" {
@@ -49,7 +24,7 @@ test "a copy that's won can be saved and played, and earns nothing on the level 
   expect tab.is_disabled("Save")
   tab.click("Try it")
   expect not tab.is_visible("Hint") and not tab.is_visible(css("#par"))
-  play(tab, twin.plan, [aim(0, 78, 9)])
+  _ = play_turns(tab, twin.plan, [aim(0, 78, 9)])
   expect text(tab, "#result") == "1 turn, and nobody got wet. You can save this level."
   expect not tab.is_visible(css(".stars"))
   tab.press("enter")
@@ -84,7 +59,7 @@ test "an edit has to be won again, unless it's undone, and a reload changes neit
   set_time_limit(120s)
   tab = open_game()
   make_level(tab)
-  win(tab, twin.plan, [aim(0, 78, 9)])
+  win_trial(tab, twin.plan, [aim(0, 78, 9)])
   move_piece(tab, 360, 370, 210, 370)
   expect tab.is_disabled("Save")
   tab.click("Undo")
@@ -93,7 +68,7 @@ test "an edit has to be won again, unless it's undone, and a reload changes neit
   tab.reload()
   keep_editing(tab)
   expect is_mabel_at(tab, 290, 370) and tab.is_disabled("Save")
-  win(tab, edited(twin.plan, :move(:floe(0), -150, 0)), [aim(0, 78, 9)])
+  win_trial(tab, edited(twin.plan, :move(:floe(0), -150, 0)), [aim(0, 78, 9)])
   tab.reload()
   keep_editing(tab)
   tab.click("Save")
@@ -106,7 +81,7 @@ test "a friend gets exactly the level that was saved, and deleting it leaves its
   follow_hint(tab)
   make_ridgeless(tab)
   tab.click("Try it")
-  play(tab, ridgeless.plan, [aim(0, 78, 9)])
+  _ = play_turns(tab, ridgeless.plan, [aim(0, 78, 9)])
   expect text(tab, "#result") == "2 turns, counting 1 swim. You can save this level."
   for button in ["Edit", "Save"] { tab.click(button) }
   link = copied_link(tab)
@@ -115,10 +90,10 @@ test "a friend gets exactly the level that was saved, and deleting it leaves its
   expect text(friend, "#level") == "First Slide"
     and turns(friend) == 0
     and text(friend, "#par") == "2"
-  play(friend, ridgeless.plan, [aim(0, 95, 9)])
+  _ = play_turns(friend, ridgeless.plan, [aim(0, 95, 9)])
   expect text(friend, "#result") == "1 turn, and nobody got wet. You beat the par of 2!"
   expect listed(friend) == ["First Slide Best 1, par 2"] and friend.stored(:local, "bests") is none
-  for button in ["Delete", css(".confirm button", text: "Delete")] { tab.click(button) }
+  delete_made(tab, "First Slide")
   expect text(tab, "#my-levels .tile") == "" and text(tab, "#level-1 small") == "Best 1, par 1"
 }
 
@@ -128,7 +103,7 @@ test "the first of the shortest wins gives the par and the hints" {
   make_ridgeless(tab)
   tab.click("Try it")
   for heading in [78, 95, 92] {
-    play(tab, ridgeless.plan, [aim(0, heading, 9)])
+    _ = play_turns(tab, ridgeless.plan, [aim(0, heading, 9)])
     tab.click("Play again")
   }
 
@@ -145,7 +120,7 @@ test "a copy of Slow Boat is sent with its sky, its current and any title" {
   tab = open_game()
   pick_level(tab, 8)
   make_level(tab)
-  win(tab, boat.plan, boat.hints)
+  win_trial(tab, boat.plan, boat.hints)
   tab.type("Title", boat.title)
   tab.click("Save")
   expect copied_link(tab) == link_to(boat)
@@ -155,7 +130,7 @@ test "a saved draft is replaced without a question, and saving it again doesn't 
   set_time_limit(120s)
   tab = open_game()
   make_level(tab)
-  win(tab, twin.plan, twin.hints)
+  win_trial(tab, twin.plan, twin.hints)
   for button in ["Save", "Keep editing", "Save"] { tab.click(button) }
   expect text(tab, "#my-levels .tile") == "First Slide Par 1"
   tab.click("Make a level")
@@ -166,7 +141,7 @@ test "if saving fails, the page says so, and the level can be played and sent" {
   set_time_limit(120s)
   tab = open_game()
   make_level(tab)
-  win(tab, twin.plan, twin.hints)
+  win_trial(tab, twin.plan, twin.hints)
   tab.type("Title", "Twin")
   tab.set_storage_full(true)
   tab.click("Save")
@@ -190,7 +165,7 @@ test "a reload or a link in the middle of a trial finds the game in progress" {
   follow_hint(tab)
   make_level(tab)
   tab.click("Try it")
-  play(tab, boat.plan, boat.hints[..2])
+  _ = play_turns(tab, boat.plan, boat.hints[..2])
   expect turns(tab) == 2
   if each(true, false) { tab.reload() } else { tab.visit(link_to(boat)) }
   expect turns(tab) == 1 and text(tab, "#par") == "5"
@@ -206,7 +181,7 @@ test "a win doesn't count for a layout that another tab has changed" {
   second = open_game()
   keep_editing(second)
   second.press("up")
-  play(first, twin.plan, twin.hints)
+  _ = play_turns(first, twin.plan, twin.hints)
   first.click("Back to editor")
   expect first.is_disabled("Save") and second.is_disabled("Save")
 }

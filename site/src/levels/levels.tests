@@ -1,9 +1,11 @@
 import crc
 import random
-import ../rules/aim { Aim, Heading, Strength }
+import ../rules/aim as aiming { Aim, Heading, Strength }
 import ../rules/forecast { forecast }
 import ./chart { chart_for }
+import ./level { aim }
 import ./referee { play_fair_turn }
+import ./samples { pip_against_dot }
 import ../rules/game { Game }
 import ../rules/family { Penguin }
 import ../rules/lagoon { Current }
@@ -11,8 +13,8 @@ import ../rules/lagoon { Current }
 test "every level can be won in its par, and no sooner along that route" {
   level = levels[each(0..levels.size)]
   var game = level.start()
-  for aim in level.route {
-    game = (forecast(game, aim) else panic("it was won early")).after
+  for launch in level.route {
+    game = (forecast(game, launch) else panic("it was won early")).after
   }
 
   expect game.is_gathered() and game.turns() == level.par
@@ -67,10 +69,7 @@ test "any launch keeps the rules, is over in ten seconds, and leaves everyone on
   set_time_limit(120s)
   var game = levels[Int(index) % levels.size].start()
   for (penguin, heading, strength) in launches {
-    if not play_fair_turn(
-      edit game,
-      level.aim(Int(penguin) % game.penguins.size, heading, strength),
-    ) {
+    if not play_fair_turn(edit game, aim(Int(penguin) % game.penguins.size, heading, strength)) {
       break
     }
   }
@@ -84,36 +83,38 @@ test "so does every launch of some long games on each level" {
   for _ in 0..10 {
     var game = levels[index].start()
     for _ in 0..20 {
-      launch = level.aim(rng.below(game.penguins.size), rng.below(360), 1 + rng.below(10))
+      launch = aim(rng.below(game.penguins.size), rng.below(360), 1 + rng.below(10))
       if not play_fair_turn(edit game, launch) { break }
     }
   }
 }
 
-fn after_fair_turns(title: Str, launches: [(Int, Heading, Strength)]) -> Game {
+fn after_fair_turns(title: Str, launches: [Aim]) -> Game {
   var game = (levels.first_where(level => level.title == title) else panic("no such level")).start()
-  for (penguin, heading, strength) in launches {
-    expect play_fair_turn(edit game, Aim { penguin, heading, strength })
-  }
-
+  for launch in launches { expect play_fair_turn(edit game, launch) }
   game
 }
 
 test "swims that once came out through a penguin, from the slush and under a ridge" {
-  _ = after_fair_turns("Stepping Stone", [(1, 31, 4), (2, 55, 10)])
-  _ = after_fair_turns("Open Flippers", [(2, 52, 9), (1, 203, 2), (4, 179, 9), (1, 28, 6)])
-  _ = after_fair_turns("Slow Boat", [(0, 357, 3), (3, 266, 2), (4, 147, 2), (3, 7, 7)])
+  _ = after_fair_turns("Stepping Stone", [aim(1, 31, 4), aim(2, 55, 10)])
+  _ = after_fair_turns("Open Flippers", [
+    aim(2, 52, 9), aim(1, 203, 2), aim(4, 179, 9), aim(1, 28, 6),
+  ])
+  _ = after_fair_turns("Slow Boat", [aim(0, 357, 3), aim(3, 266, 2), aim(4, 147, 2), aim(3, 7, 7)])
 }
 
 test "swims with a near tie between floes, or a narrow way out" {
-  (title, launch) =
-    each(("First Slide", (0, 4, 8)), ("Stepping Stone", (2, 87, 9)), ("Stepping Stone", (2, 68, 7)))
+  (title, launch) = each(
+    ("First Slide", aim(0, 4, 8)),
+    ("Stepping Stone", aim(2, 87, 9)),
+    ("Stepping Stone", aim(2, 68, 7)),
+  )
   _ = after_fair_turns(title, [launch])
 }
 
 test "a penguin on the rim can still leave when another floe's ridge has drifted against it" {
   start = after_fair_turns("Revolving Door", [
-    (0, 121, 9), (1, 218, 3), (0, 214, 8), (0, 357, 10), (2, 203, 3), (0, 232, 7),
+    aim(0, 121, 9), aim(1, 218, 3), aim(0, 214, 8), aim(0, 357, 10), aim(2, 203, 3), aim(0, 232, 7),
   ])
   expect room_around(start, 2) < -4.0
   var escapes = 0
@@ -127,20 +128,17 @@ test "a penguin on the rim can still leave when another floe's ridge has drifted
 }
 
 test "in Slow Boat, a slide that stops inside Dot ends in a swim" {
-  var game = after_fair_turns("Slow Boat", [
-    (1, 59, 10), (2, 195, 10), (1, 116, 9), (1, 106, 7), (3, 344, 10), (4, 269, 10), (0, 119, 2),
-    (4, 254, 5), (0, 107, 1),
-  ])
-  expect game.turns() == 13 and play_fair_turn(edit game, level.aim(2, 221, 3))
+  var game = after_fair_turns("Slow Boat", pip_against_dot)
+  expect game.turns() == 13 and play_fair_turn(edit game, aim(2, 221, 3))
   expect game.turns() == 15 and room_around(game, 2) >= 0.0
 }
 
 test "and so does one that stops inside Mabel in Chicks First" {
   var game = after_fair_turns("Chicks First", [
-    (1, 61, 1), (4, 289, 2), (0, 222, 10), (0, 113, 10), (3, 351, 9), (4, 289, 1), (2, 267, 5),
-    (4, 329, 2), (4, 30, 1), (4, 246, 1),
+    aim(1, 61, 1), aim(4, 289, 2), aim(0, 222, 10), aim(0, 113, 10), aim(3, 351, 9), aim(4, 289, 1),
+    aim(2, 267, 5), aim(4, 329, 2), aim(4, 30, 1), aim(4, 246, 1),
   ])
-  expect game.turns() == 17 and play_fair_turn(edit game, level.aim(0, 130, 10))
+  expect game.turns() == 17 and play_fair_turn(edit game, aim(0, 130, 10))
   expect game.turns() == 19 and room_around(game, 0) >= 0.0
 }
 

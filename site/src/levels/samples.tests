@@ -1,6 +1,7 @@
 // Random layouts, such as a player could make.
 import random
 import random { Rng }
+import ../rules/aim as aiming { Aim }
 import ../rules/family { Member }
 import ./level { aim, penguin, plate, rock }
 import ./levels { levels }
@@ -119,3 +120,9 @@ pub const largest = Design {
   par: 20,
   hints: List.filled(19, aim(1, 80, 1)) + twin.hints,
 }
+
+// These launches in Slow Boat leave Pip leaning into Dot, who's on another floe.
+pub const pip_against_dot: List<Aim> = [
+  aim(1, 59, 10), aim(2, 195, 10), aim(1, 116, 9), aim(1, 106, 7), aim(3, 344, 10), aim(4, 269, 10),
+  aim(0, 119, 2), aim(4, 254, 5), aim(0, 107, 1),
+]
