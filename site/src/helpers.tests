@@ -137,6 +137,13 @@ pub fn copied_link(tab: BrowserTab, place: Int = 1) -> Text {
   "/#{link.cut('#').1 else panic("it has no level")}"
 }
 
+// `place` counts from 1. This opens Levels, and closes it again.
+pub fn rename_made(tab: BrowserTab, place: Int, title: Str) {
+  for button in ["Levels", css("#rename-{place}")] { tab.click(button) }
+  tab.type("Title", title)
+  for button in [css("form button", text: "Rename"), "Close"] { tab.click(button) }
+}
+
 // This leaves Levels open.
 pub fn delete_made(tab: BrowserTab, title: Str, answer: Str = "Delete") {
   _ = open_levels(tab)

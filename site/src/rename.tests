@@ -1,16 +1,14 @@
-import json
 import test_tabs { BrowserTab, css }
 import ./helpers {
-  copied_link, delete_made, follow_hint, keep_editing, link_to, listed, make_level, open_game,
-  pick_level, pick_made, press_button, settle, tap, text, turns, win_trial,
+  copied_link, follow_hint, keep_editing, link_to, listed, make_level, open_game, pick_level,
+  pick_made, press_button, rename_made, settle, tap, text, turns, win_trial,
 }
 import ./levels/made { Design }
-import ./levels/samples { boat, ridgeless, twin }
+import ./levels/samples { boat, plain_boat, ridgeless, twin }
 
 with test_tabs
 
 const confirm = css("form button", text: "Rename")
-const plain_boat = Design { ..boat, title: "Boat" }
 
 // Makes a copy of one of the twelve, wins it by the design's hints, and saves it with its title.
 fn save(tab: BrowserTab, number: Int, design: Design) {
@@ -25,13 +23,6 @@ fn with_twin(is_touch: Bool = false) -> BrowserTab {
   tab = open_game(is_touch: is_touch)
   save(tab, 1, twin)
   tab
-}
-
-// `place` counts from 1. This opens Levels, and closes it again.
-fn rename(tab: BrowserTab, place: Int, title: Str) {
-  for button in ["Levels", css("#rename-{place}")] { tab.click(button) }
-  tab.type("Title", title)
-  for button in [confirm, "Close"] { tab.click(button) }
 }
 
 test "a renamed level keeps its place, its best and its stars" {
@@ -60,7 +51,7 @@ test "the open level's game goes on under its new title, with its Undo" {
   save(tab, 8, plain_boat)
   pick_made(tab, "Boat")
   for _ in 0..2 { follow_hint(tab) }
-  rename(tab, 1, "Zoë's <b>boat</b> & #1?")
+  rename_made(tab, 1, "Zoë's <b>boat</b> & #1?")
   expect text(tab, "#level") == "Zoë's <b>boat</b> & #1?" and turns(tab) == 2
   if each(true, false) { tab.reload() } else { pick_made(tab, boat.title) }
   expect text(tab, "#level") == boat.title and turns(tab) == 2
@@ -90,7 +81,7 @@ test "a title can't be blank or over 24 characters, and Escape or Cancel changes
   tab.click(confirm)
   expect text(tab, "#my-levels strong") == "abcdefghijklmnopqrstuvwx"
   tab.click("Close")
-  rename(tab, 1, " a  b ")
+  rename_made(tab, 1, " a  b ")
   expect copied_link(tab) == link_to(Design { ..twin, title: " a  b " })
 }
 
@@ -98,7 +89,7 @@ test "a new link has the new title, an earlier one has the old, and a friend can
   set_time_limit(120s)
   tab = with_twin()
   earlier = copied_link(tab)
-  rename(tab, 1, "Gift")
+  rename_made(tab, 1, "Gift")
   second = open_game(browser: "second", address: copied_link(tab))
   third = open_game(browser: "third", address: earlier)
   for (friend, title) in [(second, "Gift"), (third, "Twin")] {
@@ -107,7 +98,7 @@ test "a new link has the new title, an earlier one has the old, and a friend can
     expect text(friend, "#result") == "1 turn, and nobody got wet. That's par."
   }
 
-  rename(second, 1, "From Zoë")
+  rename_made(second, 1, "From Zoë")
   expect listed(second) == ["From Zoë Best 1, par 1"] and listed(tab) == ["Gift Par 1"]
 }
 
@@ -116,7 +107,7 @@ test "taking the title of one of the twelve changes neither that level nor the d
   tab = with_twin()
   pick_level(tab, 7)
   follow_hint(tab)
-  rename(tab, 1, "Cold Plunge")
+  rename_made(tab, 1, "Cold Plunge")
   expect text(tab, "#level") == "7. Cold Plunge" and turns(tab) == 1
   tab.reload()
   expect text(tab, "#level") == "7. Cold Plunge" and turns(tab) == 1
@@ -134,7 +125,7 @@ test "if a new title can't be saved, the page says so, and it holds until the pa
   set_time_limit(120s)
   tab = with_twin()
   tab.set_storage_full(true)
-  rename(tab, 1, "Later")
+  rename_made(tab, 1, "Later")
   expect tab.has_text(css(".toast"), "This browser couldn't save My levels.")
   pick_made(tab, "Later")
   follow_hint(tab)
@@ -182,7 +173,7 @@ test "a title is refused if it would make two levels the same, and both keep the
   tab = open_game(address: link_to(twin))
   follow_hint(tab)
   for design in [ridgeless, Design { ..twin, title: "Gift" }] { tab.visit(link_to(design)) }
-  rename(tab, 2, "Twin")
+  rename_made(tab, 2, "Twin")
   for button in ["Levels", css("#rename-3")] { tab.click(button) }
   expect tab.is_enabled(confirm)
   tab.type("Title", "Twin")
@@ -196,7 +187,7 @@ test "in the same browser, the new link is the renamed level, and the earlier on
   set_time_limit(120s)
   tab = open_game(address: link_to(plain_boat))
   follow_hint(tab)
-  rename(tab, 1, "Gift")
+  rename_made(tab, 1, "Gift")
   tab.visit(copied_link(tab))
   expect turns(tab) == 1 and listed(tab) == ["Gift Par 5"]
   tab.visit(link_to(plain_boat))
@@ -213,7 +204,7 @@ test "in the same browser, the new link is the renamed level, and the earlier on
 test "after a rename the draft is unsaved, and Save adds it beside the renamed level" {
   set_time_limit(120s)
   tab = with_twin()
-  rename(tab, 1, "Gift")
+  rename_made(tab, 1, "Gift")
   make_level(tab)
   for button in ["Cancel", "Keep editing", "Save"] { tab.click(button) }
   expect text(tab, "#my-levels .tile") == "Gift Par 1 | Twin Par 1"
@@ -228,7 +219,7 @@ test "a turn that's playing out goes on, and Undo still takes back a starting ov
   tab = open_game(address: link_to(plain_boat))
   follow_hint(tab)
   for button in ["Restart", "Hint", "Launch"] { tab.click(button) }
-  rename(tab, 1, "Gift")
+  rename_made(tab, 1, "Gift")
   settle()
   for expected in [1, 0, 1] {
     expect text(tab, "#level") == "Gift" and turns(tab) == expected
@@ -241,7 +232,7 @@ test "a rename that can't be saved doesn't lose the game" {
   tab = open_game(address: link_to(plain_boat))
   follow_hint(tab)
   tab.set_storage_full(true)
-  rename(tab, 1, "Later")
+  rename_made(tab, 1, "Later")
   tab.set_storage_full(false)
   launches = each(0, 1)
   for _ in 0..launches { follow_hint(tab) }
@@ -256,7 +247,7 @@ test "a game goes on, is kept and earns its best, though another tab renames its
   second = open_game()
   pick_level(second, 7)
   follow_hint(first)
-  rename(second, 1, "Gift")
+  rename_made(second, 1, "Gift")
   expect text(first, "#level") == "Gift"
   if each(true, false) { first.reload() }
   expect text(first, "#level") == "Gift" and turns(first) == 1
@@ -275,69 +266,4 @@ test "of two tabs that are each about to give twins one title, only the first ca
   for tab in tabs { tab.press("enter") }
   expect tabs[1].is_disabled(confirm)
   expect text(tabs[0], "#my-levels .tile") == "Gift Par 1 | Other Par 1"
-}
-
-test "if another tab deletes a renamed level, its game keeps the title, and Rename stops asking" {
-  set_time_limit(120s)
-  first = open_game(address: link_to(twin))
-  rename(first, 1, "Gift")
-  for button in ["Levels", "Rename"] { first.click(button) }
-  second = open_game()
-  delete_made(second, "Gift")
-  expect not first.is_visible(css("form")) and text(first, "#level") == "Gift"
-  first.click("Close")
-  expect listed(first).is_empty()
-}
-
-test "a game on a renamed level that's deleted earns no best when its old link is opened" {
-  set_time_limit(120s)
-  first = open_game(address: link_to(twin))
-  rename(first, 1, "Gift")
-  second = open_game()
-  delete_made(second, "Gift")
-  second.visit(link_to(twin))
-  expect text(first, "#level") == "Gift"
-  follow_hint(first)
-  expect text(first, "#result") == "1 turn, and nobody got wet. That's par."
-  for tab in [first, second] { expect listed(tab) == ["Twin Par 1"] }
-  first.reload()
-  for tab in [first, second] { expect listed(tab) == ["Twin Par 1"] }
-  follow_hint(second)
-  for tab in [first, second] { expect listed(tab) == ["Twin Best 1, par 1"] }
-}
-
-// How a game's level comes to be missing from what the browser has stored.
-type Loss = deleted | never_saved
-
-test "whatever is added after a game's level has gone, neither a win nor a reload gives it a best" {
-  set_time_limit(120s)
-  loss = each(Loss.all)
-  (title, waits_for_win) = each(("Twin", false), ("Twin", true), ("Gift", false))
-  first = open_game()
-  first.set_storage_full(loss == :never_saved)
-  first.visit(link_to(twin))
-  rename(first, 1, "Gift")
-  first.set_storage_full(false)
-  second = open_game()
-  if loss == :deleted { delete_made(second, "Gift") }
-  second.visit(link_to(Design { ..twin, title }))
-  for button in ["Hint", "Launch"] { first.click(button) }
-  if waits_for_win { settle() }
-  expect text(first, "#level") == "Gift"
-  first.reload()
-  expect text(first, "#level") == "1. First Slide" and listed(first) == ["{title} Par 1"]
-}
-
-test "My levels and a game that were kept before there was Rename still open" {
-  set_time_limit(120s)
-  design = json.encode(plain_boat)
-  tab = open_game()
-  turn = `"launches":[{"penguin":1,"heading":52,"strength":10}],"turns":1,"places":[[506,286],[564,242],[560,118],[760,560],[950,140]]`
-  tab.store(:local, "game", "\{\"level\":\"\",\"made\":{design},{turn}}")
-  tab.store(:local, "my_levels", "\{\"levels\":[[{design},\{\"best\":6}]]}")
-  tab.reload()
-  expect listed(tab) == ["Boat Best 6, par 5"]
-  rename(tab, 1, "🐧".repeat(24))
-  tab.reload()
-  expect turns(tab) == 1 and listed(tab) == ["{"🐧".repeat(24)} Best 6, par 5"]
 }

@@ -8,8 +8,8 @@ import ../rules/game { Game }
 import ../rules/geometry { distance }
 import ./chart { chart_for, standing_point }
 import ./level { aim }
+import ./random_plans { crowded_plan }
 import ./referee { play_fair_turn }
-import ./samples { crowded_plan }
 
 fn perch_near_rim(edit rng: Rng, floes: [Floe]) -> Perch {
   floe = rng.below(floes.size)

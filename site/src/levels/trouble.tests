@@ -1,10 +1,8 @@
 import random
-import ../rules/forecast { forecast }
 import ./chart { Plate, chart_for, gap_to_slush, standing_point }
-import ./level { aim, penguin, plate, rock }
+import ./level { penguin, plate, rock }
 import ./levels { levels }
-import ./referee { play_fair_turn }
-import ./samples { any_plan, crowded_plan }
+import ./random_plans { any_plan }
 
 const first_slide = levels[0].plan
 
@@ -86,39 +84,4 @@ test "the troubles of any layout are the ones that the referee's chart shows" (s
   }
 
   expect found.has(:already_together) == game.is_gathered()
-}
-
-fn play_on_crowded_layout(seed: Int) {
-  var rng = random.new(seed)
-  var game = crowded_plan(edit rng).start()
-  for _ in 0..12 {
-    launch = aim(rng.below(game.penguins.size), rng.below(360), 1 + rng.below(10))
-    if not play_fair_turn(edit game, launch) { break }
-  }
-}
-
-test "on crowded layouts, every launch keeps the rules" {
-  set_time_limit(120s)
-  play_on_crowded_layout(each(0..100))
-}
-
-test "games in which floes were once left wedged into each other" {
-  set_time_limit(120s)
-  play_on_crowded_layout(each(320, 1270, 3088, 3090, 4139, 5738))
-}
-
-test "a slide that stops inside the ridge of a floe that has drifted under it ends in a swim" {
-  set_time_limit(120s)
-  var rng = random.new(24064)
-  var game = Plan { ..crowded_plan(edit rng), has_current: true }.start()
-  while game.launches < 68 {
-    (penguin, heading) = (rng.below(game.penguins.size), rng.below(360))
-    launch = aim(penguin, heading, if rng.chance(0.5) { 10 } else { 1 + rng.below(10) })
-    after = (forecast(game, launch) else panic("it isn't won")).after
-    if not after.is_gathered() { game = copy after }
-  }
-
-  expect game.turns() == 91 and game.penguins[4].member == :dot
-  expect play_fair_turn(edit game, aim(4, 334, 10))
-  expect game.turns() == 93 and chart_for(game, 4).room_at(standing_point(game, 4)) >= 0.0
 }
