@@ -21,7 +21,7 @@ test "a reload brings back a game in progress, but not one that's won" {
   expect text(tab, "#level-7 small") == "Best 3, par 3"
 }
 
-test "so does a later visit, even to a level where nobody has moved" {
+test "a later visit brings back the open level, even if nobody has moved" {
   tab = open_game()
   pick_level(tab, 5)
   tab.close()

@@ -44,7 +44,7 @@ test "dragging back onto the penguin calls the launch off" {
   expect turns(tab) == 0 and tab.is_disabled("Launch")
 }
 
-test "so does dragging back onto the top of Bruno's head" {
+test "dragging back onto the top of Bruno's head calls the launch off" {
   tab = open_game()
   pick_level(tab, 3)
   drag(tab, 430, 255, 800, 300)
@@ -53,7 +53,7 @@ test "so does dragging back onto the top of Bruno's head" {
   expect turns(tab) == 0
 }
 
-test "on a phone, so does a finger that comes back near enough to pick the penguin up" {
+test "a finger that comes back near enough to pick the penguin up calls the launch off" {
   tab = open_game(is_touch: true)
   tab.resize(340, 900)
   tab.finger_down(lagoon, 155, 362)

@@ -66,7 +66,7 @@ test "a winning slide that's cut short by a change of level wins neither" {
   expect tab.stored(:local, "bests") is none
 }
 
-test "saved text that can't be read starts the game afresh" {
+test "best results that can't be read start the game afresh" {
   tab = open_game()
   tab.store(:local, "bests", "[oops")
   tab.reload()

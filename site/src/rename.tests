@@ -153,7 +153,7 @@ test "on the smallest phone, either way up, touch alone renames a level" {
   expect not tab.overflows_horizontally(css(".confirm"))
 }
 
-test "so do keys alone, and none of them reaches the game" {
+test "keys alone rename a level, and none of them reaches the game" {
   set_time_limit(120s)
   tab = with_twin()
   pick_level(tab, 7)
@@ -214,7 +214,7 @@ test "after a rename the draft is unsaved, and Save adds it beside the renamed l
   expect tab.value("Title") == "Gift"
 }
 
-test "a turn that's playing out goes on, and Undo still takes back a starting over" {
+test "a turn plays on through a rename, and Undo still takes back a starting over" {
   set_time_limit(120s)
   tab = open_game(address: link_to(plain_boat))
   follow_hint(tab)

@@ -60,7 +60,7 @@ test "whichever dialog a win comes behind, and however it closes, the main butto
   expect text(tab, "#result") == "2 turns, counting 1 swim. It can be done in 1."
 }
 
-test "on the last level, that button is See your stars" {
+test "after the last level is won behind a dialog, See your stars gets the focus" {
   set_time_limit(120s)
   tab = open_game()
   tab.resize(568, 320)
@@ -172,7 +172,7 @@ test "on a small phone, the whole family can be seen after each level's hints" {
   }
 }
 
-test "and after the phone is turned" {
+test "the whole family can still be seen when the phone is turned after a win" {
   set_time_limit(120s)
   tab = open_game(is_touch: true)
   tab.resize(390, 664)

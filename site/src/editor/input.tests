@@ -26,7 +26,7 @@ fn swipe(tab: BrowserTab, camera: Camera, from: Vector, to: Vector) {
   tab.finger_up()
 }
 
-test "on the smallest phone, either way up, touch alone will do" {
+test "on the smallest phone, either way up, touch alone edits and tries a level" {
   set_time_limit(120s)
   (width, height) = each((320, 568), (568, 320))
   camera = Camera(width, height)
@@ -58,7 +58,7 @@ test "on the smallest phone, either way up, touch alone will do" {
   expect turns(tab) == 0
 }
 
-test "so will keys alone" {
+test "keys alone edit and try a level" {
   set_time_limit(120s)
   tab = one_turn_into_cold_plunge(false)
   for button in ["Levels", "Make a level", "Add"] { press_button(tab, button) }

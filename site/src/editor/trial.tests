@@ -137,7 +137,7 @@ test "a saved draft is replaced without a question, and saving it again doesn't 
   expect tab.is_disabled("Save") and not tab.is_visible(css("dialog"))
 }
 
-test "if saving fails, the page says so, and the level can be played and sent" {
+test "if Save fails, the page says so, and the level can be played and sent" {
   set_time_limit(120s)
   tab = open_game()
   make_level(tab)

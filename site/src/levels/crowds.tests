@@ -21,7 +21,7 @@ test "on crowded layouts, every launch keeps the rules" {
   play_on_crowded_layout(each(0..100))
 }
 
-test "games in which floes were once left wedged into each other" {
+test "floes that a game presses together aren't left wedged into each other" {
   set_time_limit(120s)
   play_on_crowded_layout(each(320, 1270, 3088, 3090, 4139, 5738))
 }

@@ -76,7 +76,7 @@ test "any launch keeps the rules, is over in ten seconds, and leaves everyone on
 }
 
 // It takes a long game to turn the floes, jam them together and crowd the rims.
-test "so does every launch of some long games on each level" {
+test "in long games on each level, every launch keeps the rules" {
   set_time_limit(120s)
   index = each(0..levels.size)
   var rng = random.new(index)
@@ -95,7 +95,7 @@ fn after_fair_turns(title: Str, launches: [Aim]) -> Game {
   game
 }
 
-test "swims that once came out through a penguin, from the slush and under a ridge" {
+test "a swimmer doesn't come out through a penguin, from the slush or under a ridge" {
   _ = after_fair_turns("Stepping Stone", [aim(1, 31, 4), aim(2, 55, 10)])
   _ = after_fair_turns("Open Flippers", [
     aim(2, 52, 9), aim(1, 203, 2), aim(4, 179, 9), aim(1, 28, 6),
@@ -103,7 +103,7 @@ test "swims that once came out through a penguin, from the slush and under a rid
   _ = after_fair_turns("Slow Boat", [aim(0, 357, 3), aim(3, 266, 2), aim(4, 147, 2), aim(3, 7, 7)])
 }
 
-test "swims with a near tie between floes, or a narrow way out" {
+test "a swimmer finds the nearest edge in a near tie between floes, or by a narrow way out" {
   (title, launch) = each(
     ("First Slide", aim(0, 4, 8)),
     ("Stepping Stone", aim(2, 87, 9)),
@@ -133,7 +133,7 @@ test "in Slow Boat, a slide that stops inside Dot ends in a swim" {
   expect game.turns() == 15 and room_around(game, 2) >= 0.0
 }
 
-test "and so does one that stops inside Mabel in Chicks First" {
+test "in Chicks First, a slide that stops inside Mabel ends in a swim" {
   var game = after_fair_turns("Chicks First", [
     aim(1, 61, 1), aim(4, 289, 2), aim(0, 222, 10), aim(0, 113, 10), aim(3, 351, 9), aim(4, 289, 1),
     aim(2, 267, 5), aim(4, 329, 2), aim(4, 30, 1), aim(4, 246, 1),

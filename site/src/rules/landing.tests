@@ -14,13 +14,13 @@ test "a swimmer makes for the nearer of two floes" {
   expect landing.perch.floe == 1 and distance(landing.perch.spot, xy(-78, 30)) < 0.3
 }
 
-test "it does so even if that's only just nearer" {
+test "a swimmer makes for the nearer floe even if that's only just nearer" {
   lagoon = Lagoon { floes: [square(200, 300), square(430, 303)] }
   expect landing_from(314.9, 300, lagoon).perch.floe == 0
   expect landing_from(315.1, 303, lagoon).perch.floe == 1
 }
 
-test "it climbs out between two penguins, if there's only just room" {
+test "a swimmer climbs out between two penguins, if there's only just room" {
   others = [xy(78, -35), xy(78, 35)].map(spot => Perch { floe: 0, spot })
   landing = landing_from(350, 310, Lagoon { floes: [square(200, 300)] }, others)
   expect distance(landing.edge, xy(300, 301)) < 0.1
@@ -42,13 +42,13 @@ test "the way out turns with its floe" {
   expect distance(landing.perch.spot, xy(78, -30)) < 0.3
 }
 
-test "so does the side that a ridge bars" {
+test "the side that a ridge bars turns with its floe" {
   lagoon = Lagoon { floes: [quarter_turned(square(300, 300, [east_ridge]))] }
   expect distance(landing_from(450, 300, lagoon).edge, xy(400, 300)) < 0.3
   expect distance(landing_from(330, 450, lagoon).edge, xy(400, 365)) < 0.3
 }
 
-test "wherever it falls in, it reaches a bare floe's nearest point" (x: u8, y: u8) {
+test "wherever a swimmer falls in, it reaches a bare floe's nearest point" (x: u8, y: u8) {
   swimmer = xy(F64(x), F64(y)) * 2.5
   past = (swimmer - xy(300, 300)).abs() - 100.0
   gap = if past.x < 0.0 and past.y < 0.0 {
@@ -66,7 +66,7 @@ test "an edge with a ridge isn't free" {
   expect landing_from(385, 300, lagoon).perch.floe == 0
 }
 
-test "nor is one where it would have to stand on a ridge" {
+test "an edge isn't free if the swimmer would have to stand on a ridge" {
   // This is 40 from the rim, so it bars the standing spot and not the edge itself.
   inland = Segment { from: xy(60, -20), to: xy(60, 20) }
   landing = landing_from(350, 301, Lagoon { floes: [square(200, 300, [inland])] })
@@ -75,27 +75,27 @@ test "nor is one where it would have to stand on a ridge" {
   expect landing.perch.spot.x == 78.0 and 37.3 <= landing.perch.spot.y <= 37.4
 }
 
-test "nor is one where it would have to climb over a ridge" {
+test "an edge isn't free if the swimmer would have to climb over a ridge" {
   // This ends on the rim, 24 from the middle of it, and leaves room to stand beyond.
   on_rim = Segment { from: xy(100, -90), to: xy(100, -24) }
   landing = landing_from(350, 280, Lagoon { floes: [square(200, 300, [west_ridge, on_rim])] })
   expect landing.edge.x == 300.0 and 301.0 <= landing.edge.y <= 301.01
 }
 
-test "nor is one where another penguin stands" {
+test "an edge isn't free if another penguin stands there" {
   other = Perch { floe: 0, spot: xy(78, 0) }
   landing = landing_from(350, 301, Lagoon { floes: [square(200, 300)] }, [other])
   expect 34.0 <= landing.perch.spot.y <= 34.01
 }
 
-test "it keeps clear of the whole family, whatever order they're in" {
+test "a swimmer keeps clear of the whole family, whatever order they're in" {
   family = [xy(-60, 0), xy(78, 0), xy(78, 40)].map(spot => Perch { floe: 0, spot })
   others = each(family, family.reversed())
   landing = landing_from(350, 301, Lagoon { floes: [square(200, 300)] }, others)
   expect -34.01 <= landing.perch.spot.y <= -34.0
 }
 
-test "nor is one that's jammed against a floe or a rock" {
+test "an edge that's jammed against a floe or a rock isn't free" {
   jammed = Lagoon { floes: [square(200, 300), square(402, 300)] }
   expect landing_from(300, 310, jammed).edge.y == 400.0
   rocky = Lagoon { floes: [square(200, 300)], rocks: [Rock { center: xy(330, 300), radius: 30 }] }
@@ -107,18 +107,18 @@ test "an edge that's partly jammed is free from where the other floe ends" {
   expect distance(landing_from(300, 340, lagoon).edge, xy(300, 360)) < 0.01
 }
 
-test "nor is one that's pressed into the slush" {
+test "an edge that's pressed into the slush isn't free" {
   lagoon = Lagoon { floes: [square(1100, 300)] }
   expect landing_from(1202, 310, lagoon).edge.y == 400.0
 }
 
-test "nor is one that the next floe's ridge leans over" {
+test "an edge that the next floe's ridge leans over isn't free" {
   // There's water to swim in between them, but the ridge is only 22 from the first floe's rim.
   lagoon = Lagoon { floes: [square(200, 300), square(412, 300, [west_ridge])] }
   expect landing_from(306, 310, lagoon).edge.y == 400.0
 }
 
-test "nor is one where it would have to climb through a penguin on the rim" {
+test "an edge isn't free if the swimmer would have to climb through a penguin on the rim" {
   on_rim = Perch { floe: 0, spot: xy(100, 4) }
   landing = landing_from(350, 320, Lagoon { floes: [square(200, 300)] }, [on_rim])
   expect 338.0 <= landing.edge.y <= 338.01

@@ -16,30 +16,30 @@ test "a penguin skims a narrow gap, and stops at the ridge beyond it" {
   expect stop.point.x.is_near(584.0, 0.01)
 }
 
-test "it falls into a gap that's too wide" {
+test "a penguin falls into a gap that's too wide" {
   stop = slide_east(Lagoon { floes: [square(202, 300), square(540, 300, [east_ridge])] })
   expect stop.hit is none and stop.perch is none
   expect stop.point.x.is_near(432.0, 0.01)
 }
 
-test "it crosses a bare floe without stopping, and can skim again after it" {
+test "a penguin crosses a bare floe without stopping, and can skim again after it" {
   floes = [square(200, 300), square(500, 300), square(800, 300, [east_ridge])]
   expect slide_east(Lagoon { floes }).perch?.floe == 2
 }
 
-test "another penguin stops it, unless that stands out of its way" {
+test "another penguin stops a slide, unless it stands out of the way" {
   lagoon = Lagoon { floes: [square(200, 300), square(450, 300)] }
   stop = slide_east(lagoon, [Perch { floe: 1, spot: xy(0, 30) }])
   expect stop.hit == Hit { obstacle: :penguin, floe: 1 } and stop.perch?.floe == 1
   expect slide_east(lagoon, [Perch { floe: 1, spot: xy(0, 35) }]).perch is none
 }
 
-test "a ridge that faces it across a gap drops it in the water" {
+test "a ridge that faces a penguin across a gap drops it in the water" {
   stop = slide_east(Lagoon { floes: [square(200, 300), square(480, 300, [west_ridge])] })
   expect stop.hit == Hit { obstacle: :ridge, floe: 1 } and stop.perch is none
 }
 
-test "it stands if it's stopped up to 3 units inside a penguin or ridge, and otherwise falls in" {
+test "a penguin stands if it's stopped up to 3 units inside another or a ridge, or else falls in" {
   (depth, stands) = each((2.9, true), (3.0, true), (3.1, false))
   other = Perch { floe: 0, spot: xy(34.0 - depth, 0) }
   lagoon = Lagoon { floes: [square(200, 300, [east_ridge])] }
@@ -48,13 +48,13 @@ test "it stands if it's stopped up to 3 units inside a penguin or ridge, and oth
   }
 }
 
-test "only the floe under it counts, however far it leans into what's on the next" {
+test "a penguin that's stopped can stand, however far it leans into what's on the next floe" {
   lagoon = Lagoon { floes: [square(200, 300), square(400, 300, [west_ridge])] }
   stop = slide_east(lagoon, [Perch { floe: 1, spot: xy(-99, 0) }], x: 295.0)
   expect stop.hit?.floe == 1 and stop.perch?.floe == 0
 }
 
-test "a ridge at its back doesn't hold it" {
+test "a ridge at a penguin's back doesn't hold it" {
   stop = slide_east(Lagoon { floes: [square(200, 300, [west_ridge, east_ridge])] }, x: 120.0)
   expect stop.point.x.is_near(264.0, 0.01)
 }
@@ -79,7 +79,7 @@ fn drifting_east(take floe: Floe, speed: Int) -> Floe {
   floe
 }
 
-test "a ridge that swings into its path stops it, and one that swings away doesn't" {
+test "a ridge that swings into a slide's path stops it, and one that swings away doesn't" {
   // The penguin passes half a unit clear, where the ridge swings by one unit a tick.
   floe = square(200, 300, [Segment { from: xy(-90, 0), to: xy(90, 0) }])
   expect hit_from(260, 325.5, floe) is none
@@ -87,14 +87,14 @@ test "a ridge that swings into its path stops it, and one that swings away doesn
   expect hit_from(260, 325.5, spinning(floe, -2)) is none
 }
 
-test "a ridge or a penguin that overtakes it stops it" {
+test "a ridge or a penguin that overtakes a slide stops it" {
   behind = [Perch { floe: 0, spot: xy(-35, 0) }]
   expect hit_from(136, 300, drifting_east(square(200, 300, [west_ridge]), 720)) == :ridge
   expect hit_from(200, 300, drifting_east(square(200, 300), 720), behind) == :penguin
   expect hit_from(200, 300, square(200, 300), behind) is none
 }
 
-test "a ridge that outruns it doesn't" {
+test "a ridge that outruns a slide doesn't stop it" {
   floe = square(200, 300, [east_ridge])
   expect hit_from(264, 300, floe) == :ridge
   expect hit_from(264, 300, drifting_east(floe, 720)) is none
