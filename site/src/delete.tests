@@ -1,8 +1,8 @@
 // Deleting one of My levels, and what becomes of a game on it, in this tab or another.
 import test_tabs { css }
 import ./helpers {
-  delete_made, follow_hint, link_to, listed, open_game, pick_level, rename_made, settle, text,
-  turns,
+  delete_made, follow_hint, link_to, listed, open_game, pick_level, pick_made, rename_made, settle,
+  text, turns,
 }
 import ./levels/made { Design }
 import ./levels/samples { ridgeless, twin }
@@ -111,4 +111,19 @@ test "whatever is added after a game's level has gone, neither a win nor a reloa
   expect text(first, "#level") == "Gift"
   first.reload()
   expect text(first, "#level") == "1. First Slide" and listed(first) == ["{title} Par 1"]
+}
+
+test "a game on a deleted level earns no best when that very level is added again, and a new one does" {
+  set_time_limit(120s)
+  first = open_game(address: link_to(twin))
+  second = open_game()
+  delete_made(second, "Twin")
+  second.visit(link_to(twin))
+  follow_hint(first)
+  expect text(first, "#result") == "1 turn, and nobody got wet. That's par."
+  expect listed(first) == ["Twin Par 1"]
+  pick_made(first, "Twin")
+  expect turns(first) == 0 and first.is_disabled("Undo")
+  follow_hint(first)
+  for tab in [first, second] { expect listed(tab) == ["Twin Best 1, par 1"] }
 }

@@ -267,3 +267,18 @@ test "of two tabs that are each about to give twins one title, only the first ca
   expect tabs[1].is_disabled(confirm)
   expect text(tabs[0], "#my-levels .tile") == "Gift Par 1 | Other Par 1"
 }
+
+// The second Twin is filed under the title "1", since Gift is still filed under "Twin".
+test "the title that a level is filed under is never shown or sent, and another level may take it" {
+  set_time_limit(120s)
+  tab = open_game(address: link_to(twin))
+  rename_made(tab, 1, "Gift")
+  tab.visit(link_to(twin))
+  expect text(tab, "#level") == "Twin"
+  rename_made(tab, 1, "1")
+  follow_hint(tab)
+  expect listed(tab) == ["1 Par 1", "Twin Best 1, par 1"]
+  tab.reload()
+  expect listed(tab) == ["1 Par 1", "Twin Best 1, par 1"]
+  expect copied_link(tab, place: 2) == link_to(twin)
+}

@@ -19,6 +19,10 @@ fn expect_buttons_clear(tab: BrowserTab) {
   for cover in covers { expect not buttons.any(button => button.overlaps(cover)) }
 }
 
+fn expect_only_notice(tab: BrowserTab, notice: Str) {
+  expect tab.is_visible(notice) and tab.count(css(any_notice)) == 1
+}
+
 fn win_next_level(tab: BrowserTab) {
   tab.click("Next level")
   for _ in 0..2 { follow_hint(tab) }
@@ -117,4 +121,23 @@ test "a best's notice waits to be read, and a win that's no better doesn't bring
   for button in ["Dismiss", "Play again"] { tab.click(button) }
   follow_hint(tab)
   expect tab.is_visible("All together!") and not tab.is_visible(css(any_notice))
+}
+
+test "failed saves show one notice at a time, which goes once that thing is saved" {
+  set_time_limit(120s)
+  sound_failure = "This browser couldn't save your choice of sound."
+  tab = open_game()
+  tab.set_storage_full(true)
+  tab.click("Sound")
+  expect tab.attribute("Sound", "aria-pressed") == "false"
+  expect_only_notice(tab, sound_failure)
+  follow_hint(tab)
+  expect_only_notice(tab, best_failure)
+  tab.click("Sound")
+  expect_only_notice(tab, sound_failure)
+  tab.set_storage_full(false)
+  tab.click("Sound")
+  expect not tab.is_visible(css(any_notice))
+  tab.reload()
+  expect tab.attribute("Sound", "aria-pressed") == "false"
 }

@@ -101,6 +101,17 @@ test "a press, a drag that comes back and one that's interrupted aren't edits" {
   expect tab.name_of(lagoon) == first_slide and tab.is_disabled("Undo")
 }
 
+test "Escape calls a drag off, even if the mouse goes on moving" {
+  set_time_limit(120s)
+  tab = open_editor()
+  drag(tab, 390, 370, 290, 370)
+  expect tab.name_of(lagoon).contains("Floe 1 at 290, 370.")
+  tab.press("escape")
+  point_at(tab, 280, 370)
+  tab.pointer_up()
+  expect tab.name_of(lagoon) == first_slide and tab.is_disabled("Undo")
+}
+
 test "a title stops at 24 characters, and a burst of typing is one step for Undo" {
   set_time_limit(120s)
   tab = open_editor()

@@ -1,8 +1,9 @@
 // The way from a draft to a level: trying it, winning and saving.
 import test_tabs { BrowserTab, css }
 import ../helpers {
-  copied_link, delete_made, follow_hint, is_mabel_at, keep_editing, link_to, listed, make_level,
-  message, move_piece, open_game, pick_level, play_turns, text, turns, win_trial,
+  copied_link, delete_made, follow_hint, is_mabel_at, keep_editing, launch, link_to, listed,
+  make_level, message, move_piece, open_game, pick_level, play_turns, settle, text, turns,
+  win_trial,
 }
 import ../levels/edits { edited }
 import ../levels/level { aim }
@@ -184,4 +185,21 @@ test "a win doesn't count for a layout that another tab has changed" {
   _ = play_turns(first, twin.plan, twin.hints)
   first.click("Back to editor")
   expect first.is_disabled("Save") and second.is_disabled("Save")
+}
+
+test "a trial is over par from its 21st turn, and that win can't be saved" {
+  set_time_limit(300s)
+  over_par = css("#turns.over")
+  tab = open_game()
+  make_level(tab)
+  tab.click("Try it")
+  expect message(tab) == "Gather the family in 20 turns or fewer, and you can save this level."
+  var game = play_turns(tab, twin.plan, List.filled(20, aim(1, 80, 1)))
+  expect turns(tab) == 20 and not tab.is_visible(over_par)
+  launch(tab, edit game, aim(0, 78, 9))
+  settle()
+  expect turns(tab) == 21 and tab.is_visible(over_par)
+  expect text(tab, "#result") == "21 turns, and nobody got wet. To save it, win in 20 or fewer."
+  tab.click("Back to editor")
+  expect tab.is_disabled("Save")
 }
