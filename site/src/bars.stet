@@ -17,7 +17,7 @@ pub view TopBar(on.browse, on.help) {
   <header class="top-bar">
     <hgroup class="glass">
       <h1>"Penguins on Loose Ice"</h1>
-      <p id="level">{play.course.title()}</p>
+      <p id="level">{play.course.numbered_title()}</p>
     </hgroup>
     <dl class="glass tally">
       <div>

@@ -1,40 +1,39 @@
 // What's being played.
+import ./levels/entry { Entry, Playable }
 import ./levels/levels { levels }
-import ./levels/made { Made, highest_par }
+import ./levels/made { highest_par }
 import ./levels/plan { Plan }
-import ./levels/shelf { Entry }
 import ./my_levels
 import ./rules/aim { Aim }
 
 pub type LevelIndex = Int where 0 <= it < levels.size
 
-// A made level is as it's filed in My levels. A trial is of a draft whose layout is sound.
-pub type Course =
-  | numbered(LevelIndex)
-  | made(filed: Made, serial: Int)
-  | trial(title: Text, plan: Plan)
+// A trial is of a draft whose layout is sound.
+pub type Course = numbered(LevelIndex) | made(Playable) | trial(title: Text, plan: Plan)
 
 // This is none unless it's a made level.
 pub fn Course.entry(self) -> Entry? {
-  if self is :made(made, serial) { Entry { filed: made.design, serial } } else { none }
+  if self is :made(level) { level.entry } else { none }
 }
 
-pub fn Course.name(self) -> Text {
+// A made level's is the one that it has now, which may change during a game.
+pub fn Course.title(self) -> Text {
   match self {
     :numbered(index) => levels[index].title
-    :made(made, serial) => my_levels.title_of(Entry { filed: made.design, serial })
+    :made(level) => my_levels.title_of(level.entry)
     :trial(title, _) => title
   }
 }
 
-pub fn Course.title(self) -> Text {
-  if self is :numbered(index) { "{index + 1}. {@name()}" } else { @name() }
+// One of the twelve has its number in front, as in "7. Cold Plunge".
+pub fn Course.numbered_title(self) -> Text {
+  if self is :numbered(index) { "{index + 1}. {@title()}" } else { @title() }
 }
 
 pub fn Course.tip(self) -> Text {
   match self {
     :numbered(index) => levels[index].tip
-    :made(_, _) => "Gather the family on one floe, in as few turns as you can."
+    :made(_) => "Gather the family on one floe, in as few turns as you can."
     :trial(_, _) =>
       "Gather the family in {highest_par} turns or fewer, and you can save this level."
   }
@@ -43,7 +42,7 @@ pub fn Course.tip(self) -> Text {
 pub fn Course.plan(self) -> Plan {
   match self {
     :numbered(index) => levels[index].plan
-    :made(made, _) => made.design.plan
+    :made(level) => level.entry.filed.plan
     :trial(_, plan) => plan
   }
 }
@@ -51,7 +50,7 @@ pub fn Course.plan(self) -> Plan {
 pub fn Course.par(self) -> Int? {
   match self {
     :numbered(index) => levels[index].par
-    :made(made, _) => made.design.par
+    :made(level) => level.entry.filed.par
     :trial(_, _) => none
   }
 }
@@ -59,7 +58,7 @@ pub fn Course.par(self) -> Int? {
 pub fn Course.hints(self) -> List<Aim> {
   match self {
     :numbered(index) => levels[index].route
-    :made(made, _) => made.design.hints
+    :made(level) => level.entry.filed.hints
     :trial(_, _) => []
   }
 }

@@ -2,16 +2,16 @@
 import json { Json }
 import ./attempt { Attempt, Replay, replay }
 import ./course { Course }
+import ./levels/entry { Entry, Playable }
 import ./levels/levels { levels }
-import ./levels/made { Design, Made }
-import ./levels/shelf { Entry }
+import ./levels/made { Design }
 import ./my_levels
 import ./rules/aim { Aim }
 
 const key = "game"
 
-// `level` is the title of one of the twelve. For a made level it's empty, `made` has all of it, and
-// `serial` is its serial in My levels.
+// `level` is the title of one of the twelve. For a made level it's empty, and `made` and `serial`
+// are how browsers have its entry stored. Only `kept_of` writes those two, and `entry` reads them.
 //
 // `turns` and `places` say how it came out. If a level or the physics has changed since, the same
 // launches could lead to a game that the player never had, or even to a win.
@@ -30,11 +30,12 @@ fn Kept.entry(self) -> Entry? { Entry { filed: try @made, serial: @serial } }
 
 fn kept_of(attempt: Attempt) -> Kept {
   game = attempt.ending
+  entry = attempt.course.entry()
   points = List.filled_by(game.penguins.size, i => game.point_of(i))
   Kept {
     level: if attempt.course is :numbered(index) { levels[index].title } else { "" },
-    made: if attempt.course is :made(made, _) { made.design } else { none },
-    serial: if attempt.course is :made(_, serial) { serial } else { 0 },
+    made: entry?.filed,
+    serial: entry?.serial else 0,
     launches: attempt.launches,
     turns: game.turns(),
     places: points.map(it => (it.x.to_int_clamped(), it.y.to_int_clamped())),
@@ -43,8 +44,8 @@ fn kept_of(attempt: Attempt) -> Kept {
 
 // This is none if the game doesn't fit its level.
 fn restored(kept: Kept) -> Replay? {
-  course: Course = match kept.made {
-    some(design) => :made(try Made.checked(design), kept.serial)
+  course: Course = match kept.entry() {
+    some(entry) => :made(try Playable.checked(entry))
     none => :numbered(try levels.find_where(level => level.title == kept.level))
   }
 
@@ -85,6 +86,6 @@ fn stored() -> Kept? { json.try_decode<Kept>(try Storage.get(:local, key)) }
 
 pub fn load() -> Replay? {
   kept = try stored()
-  if kept.entry() is some(entry) and my_levels.get(entry) is none { return none }
+  if kept.entry() is some(entry) and my_levels.listing(entry) is none { return none }
   restored(kept)
 }

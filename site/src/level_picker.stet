@@ -6,10 +6,11 @@ import widgets/toasts
 import ./course { Course }
 import ./editor/editor
 import ./kept
+import ./levels/entry { Entry, Playable }
 import ./levels/levels { levels }
-import ./levels/made { Design, Made }
+import ./levels/made { Design }
 import ./levels/plan { Plan, Sky }
-import ./levels/shelf { Entry, listed_as }
+import ./levels/shelf { Listing }
 import ./links
 import ./my_levels
 import ./picture/figure { scarf_color }
@@ -77,7 +78,7 @@ pub view LevelPicker(on.close) {
           if level.plan.sky == sky {
             <Tile
               id="level-{index + 1}"
-              title={Course.numbered(index).title()}
+              title={Course.numbered(index).numbered_title()}
               plan={level.plan}
               par={level.par}
               best={progress.best_of(level)}
@@ -98,10 +99,10 @@ view MyLevels(on.pick: Course) {
 
   fn pick(entry: Entry) {
     // This fails only if the physics or the browser's storage has been changed.
-    made = Made.checked(entry.filed)
+    level = Playable.checked(entry)
       else return toasts.show("That level can't be played any more.", kind: :error)
 
-    on.pick(:made(made, entry.serial))
+    on.pick(:made(level))
   }
 
   action copy_link(design: Design) {
@@ -141,15 +142,14 @@ view MyLevels(on.pick: Course) {
     }
     <div class="tiles">
       for index, entry in my_levels.entries key entry {
-        standing = my_levels.get(entry) else continue
-        design = listed_as(entry.filed, standing)
+        Listing { design, best } = my_levels.listing(entry) else continue
         <div class="made" role="group" aria-label={design.title}>
           <Tile
             id="made-{index + 1}"
             title={design.title}
             plan={design.plan}
             par={design.par}
-            best={standing.best}
+            best={best}
             aria-current={play.course.entry() == entry}
             on.click={pick(entry)}
           />

@@ -38,8 +38,7 @@ pub fn follow() -> Bool {
   }
 
   editor.leave()
-  entry = my_levels.add(made)
-  play.open_level(:made(made.retitled(entry.filed.title), entry.serial))
+  play.open_level(:made(my_levels.add(made)))
   true
 }
 

@@ -1,8 +1,9 @@
 // The levels that the player has saved or been sent, which are kept in the browser.
 import storage
 import ./kept
+import ./levels/entry { Entry, Playable }
 import ./levels/made { Design, Made, Title }
-import ./levels/shelf { Entry, Shelf, Standing, listed_as }
+import ./levels/shelf { Listing, Shelf }
 import ./unsaved
 
 live shelf = storage.slot("my_levels", Shelf(), shows_notice: false)
@@ -21,21 +22,24 @@ task remember_titles {
   for entry in @entries { @last_titles[entry] = title_of(entry) }
 }
 
-pub fn get(entry: Entry) -> Standing? { @shelf.value.get(entry) }
+// This is none once the level has been deleted.
+pub fn listing(entry: Entry) -> Listing? { @shelf.value.listing(entry) }
 
 pub fn title_of(entry: Entry) -> Title {
-  if get(entry) is some(standing) { return listed_as(entry.filed, standing).title }
+  if listing(entry) is some(listed) { return listed.design.title }
   @last_titles.get(entry) else entry.filed.title
 }
 
 pub fn lists(design: Design) -> Bool { @shelf.value.find(design) is not none }
 
-pub fn add(made: Made) -> Entry {
+pub fn add(made: Made) -> Playable {
   // Opening a link again needs no save, unless the last one failed.
-  if @shelf.value.find(made.design) is some(entry) and not @has_failed { return entry }
+  if @shelf.value.find(made.design) is some(entry) and not @has_failed {
+    return Playable.known_from(made, entry)
+  }
 
   leap = u32(Random.below(1_000_000_000))
-  added = @shelf.change(it => it.add(made, leap))
+  added = @shelf.change(it => Playable.known_from(made, it.add(made, leap)))
   report_failure()
   added
 }

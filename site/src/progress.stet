@@ -5,7 +5,6 @@ import ./course { Course }
 import ./editor/editor
 import ./levels/level { Level }
 import ./levels/levels { levels }
-import ./levels/shelf { Entry }
 import ./my_levels
 import ./rules/score { Bests, stars_for }
 import ./unsaved
@@ -30,7 +29,7 @@ pub fn record_win(attempt: Attempt) {
   turns = attempt.ending.turns()
   match attempt.course {
     :numbered(index) => record_best(levels[index], turns)
-    :made(made, serial) => my_levels.record(Entry { filed: made.design, serial }, turns)
+    :made(level) => my_levels.record(level.entry, turns)
     :trial(_, plan) => editor.record_win(plan, attempt.launches)
   }
 }

@@ -2,8 +2,8 @@
 import browser
 import widgets/dialog
 import ./levels/draft { after_typing }
+import ./levels/entry { Entry }
 import ./levels/made { Title, longest_title }
-import ./levels/shelf { Entry }
 import ./my_levels
 
 pub view Rename(id: HtmlName, entry: Entry) {

@@ -63,7 +63,7 @@ pub view Result(on.browse) {
           </button>
         } else {
           <button class="go" id="onward" aria-describedby="result" on.click={on.browse()}>
-            if play.course is :made(_, _) { "See my levels" } else { "See your stars" }
+            if play.course is :made(_) { "See my levels" } else { "See your stars" }
           </button>
         }
       </div>

@@ -57,7 +57,7 @@ fn start_afresh() {
 
 // Replaces the draft with a copy of the open level's start.
 pub fn copy_open_level() {
-  @stored.set(Draft(play.course.name(), play.course.plan()))
+  @stored.set(Draft(play.course.title(), play.course.plan()))
   start_afresh()
   @choice = :floe(0)
   open()
@@ -99,7 +99,7 @@ pub fn record_win(tried: Plan, launches: [Aim]) {
 pub fn save() -> Int? {
   added = my_levels.add(try @draft.made())
   leave()
-  my_levels.entries.find(added)
+  my_levels.entries.find(added.entry)
 }
 
 pub fn has_unsaved_draft() -> Bool {

@@ -55,6 +55,3 @@ pub fn Made.checked(design: Design) -> Made? {
 
   if par_of(design.plan, design.hints) == design.par { Made { design } } else { none }
 }
-
-// No title changes how a level is won, so this needs no new check.
-pub fn Made.retitled(self, title: Title) -> Made { Made { design: Design { ..@design, title } } }

@@ -1,16 +1,14 @@
 // My levels, in the order that they came. Each has its own best, which goes when it does.
-//
-// A level is filed under a design that never changes. A new title is kept beside that design, so
-// renaming can't part a level from a game in any tab or in storage.
+// entry.stet says how a level is filed.
 import json { Json }
+import ./entry { Entry }
 import ./made { Design, Made, Title }
 
 // If there's a `title`, it's shown and sent in place of the one that the level is filed under.
 pub data Standing { best: Int? = none, title: Title? = none, serial: Int = 0 }
 
-// What a game knows its level by. Once that's deleted, another may be filed under the same design,
-// but with a later serial.
-pub data Entry { filed: Design, serial: Int }
+// A level as the player sees it, and as its link gives it.
+pub data Listing { design: Design, best: Int? }
 
 pub type Shelf { levels: Map<Design, Standing> = Map(), last_serial: Int = 0 }
   // No serial is given out twice, so an entry never comes to stand for another level.
@@ -25,8 +23,7 @@ pub Shelf is Json
 
 pub fn Shelf.new() -> Shelf { Shelf {} }
 
-// The level as the player sees it, and as its link gives it.
-pub fn listed_as(filed: Design, standing: Standing) -> Design {
+fn listed_as(filed: Design, standing: Standing) -> Design {
   claim result.title == (standing.title else filed.title)
   claim result.plan == filed.plan and result.par == filed.par and result.hints == filed.hints
 
@@ -51,10 +48,20 @@ spec fn differ_only_in(design: Design, before: Shelf, after: Shelf) -> Bool {
   }) and every other, _ in after.levels { other == design or before.levels.has(other) }
 }
 
-// This is none once the level has been deleted.
-pub fn Shelf.get(self, entry: Entry) -> Standing? {
+fn Shelf.get(self, entry: Entry) -> Standing? {
   standing = try @levels.get(entry.filed)
   if standing.serial == entry.serial { standing } else { none }
+}
+
+// This is none once the level has been deleted.
+pub fn Shelf.listing(self, entry: Entry) -> Listing? {
+  claim match @get(entry) {
+    some(its) => result == Listing { design: listed_as(entry.filed, its), best: its.best }
+    none => result is none
+  }
+
+  standing = try @get(entry)
+  Listing { design: listed_as(entry.filed, standing), best: standing.best }
 }
 
 pub fn Shelf.entries(self) -> List<Entry> {

@@ -28,13 +28,13 @@ test "a level under its old title is another level, and under its new one is its
 
 test "adding, renaming, winning and deleting match a plain list" {
   var rng = random.new(each(0..5))
-  samples = [checked(twin), checked(ridgeless)]
+  samples = [twin, ridgeless]
   titles: List<Title> = ["Twin", "Gift", "1", "2"]
   var shelf = Shelf {}, rows = List<Row>()
   for _ in 0..300 {
     title = titles[rng.below(titles.size)]
     if rows.is_empty() or rng.chance(0.25) {
-      made = samples[rng.below(2)].retitled(title)
+      made = checked(Design { ..samples[rng.below(2)], title })
       added = shelf.add(made, 0)
       if not rows.any(row => row.design == made.design) { rows.push(Row { design: made.design }) }
       expect shelf.entries().find(added) == rows.find_where(it => it.design == made.design)
@@ -67,7 +67,6 @@ test "adding, renaming, winning and deleting match a plain list" {
 
 test "a game's win counts for the level that it began on, if that's still there, and for no other" {
   var rng = random.new(each(0..20))
-  made = checked(twin)
   titles: List<Title> = ["Twin", "Gift", "1"]
   var shelf = Shelf {}
 
@@ -76,7 +75,7 @@ test "a game's win counts for the level that it began on, if that's still there,
   for step in 0..100 {
     title = titles[rng.below(titles.size)]
     if games.is_empty() or rng.chance(0.3) {
-      entry = shelf.add(made.retitled(title), 0)
+      entry = shelf.add(checked(Design { ..twin, title }), 0)
       if shelf.levels.size > rows.size { rows.push((step, none)) }
       games.push((rows[shelf.entries().find(entry) else panic("it was added")].0, entry))
     } else {
