@@ -2,9 +2,10 @@
 import ../rules/contact { Rock }
 import ../rules/family { penguin_radius }
 import ../rules/floe { Floe }
-import ../rules/geometry { Vector, distance }
+import ../rules/geometry { distance }
 import ../rules/lagoon { Lagoon, shore }
-import ../rules/slide { ridge_half_width }
+import ../rules/landing { fits_fully_on_all_floes }
+import ../rules/room { overlaps_no_ridge_on_any_floe, penguins_dont_overlap }
 import ./plan { Piece, Plan }
 
 pub type Trouble =
@@ -44,8 +45,14 @@ spec fn has_clear_ice(lagoon: Lagoon) -> Bool {
 spec fn has_footing(plan: Plan, floes: [Floe]) -> Bool {
   every i in 0..plan.penguins.size {
     is_on_ice(plan, floes, i)
-      and is_clear_of_ridges(floes, plan.point_of(:penguin(i)))
-      and every j in 0..i { have_room(plan, j, i) }
+      and fits_fully_on_all_floes(floes, [], plan.point_of(:penguin(i)))
+      and fits_beside_earlier_penguins(plan, i)
+  }
+}
+
+spec fn fits_beside_earlier_penguins(plan: Plan, penguin: Int) -> Bool {
+  every i in 0..penguin {
+    distance(plan.point_of(:penguin(i)), plan.point_of(:penguin(penguin))) >= 2.0 * penguin_radius
   }
 }
 
@@ -83,17 +90,30 @@ fn ice_troubles(lagoon: Lagoon) -> List<Trouble> {
 }
 
 fn penguin_troubles(plan: Plan, floes: [Floe]) -> List<Trouble> {
+  proved require floes.size == plan.plates.size
   claim result.is_empty() == has_footing(plan, floes)
 
   var found = List<Trouble>()
   for i in 0..plan.penguins.size {
     if not is_on_ice(plan, floes, i) { found.push(:off_ice(i)) }
-    if not is_clear_of_ridges(floes, plan.point_of(:penguin(i))) {
+    if not overlaps_no_ridge_on_any_floe(floes, plan.point_of(:penguin(i))) {
       found.push(:penguin_on_ridge(i))
     }
 
-    for j in 0..i {
-      if not have_room(plan, j, i) { found.push(:penguin_on_penguin(j, i)) }
+    found.append(overlaps_with_earlier_penguins(plan, i))
+  }
+
+  found
+}
+
+fn overlaps_with_earlier_penguins(plan: Plan, penguin: Int) -> List<Trouble> {
+  proved require 0 <= penguin < plan.penguins.size
+  claim result.is_empty() == fits_beside_earlier_penguins(plan, penguin)
+
+  var found = List<Trouble>()
+  for i in 0..penguin {
+    if not penguins_dont_overlap(plan.point_of(:penguin(i)), plan.point_of(:penguin(penguin))) {
+      found.push(:penguin_on_penguin(i, penguin))
     }
   }
 
@@ -124,14 +144,4 @@ fn is_clear_of_slush(floe: Floe) -> Bool {
 fn is_on_ice(plan: Plan, floes: [Floe], penguin: Int) -> Bool {
   plan.penguins[penguin].floe is some(under)
     and floes[under].covers(plan.point_of(:penguin(penguin)))
-}
-
-// A penguin on the rim leans out, so the ridges of every floe count.
-fn is_clear_of_ridges(floes: [Floe], point: Vector) -> Bool {
-  reach = penguin_radius + ridge_half_width
-  floes.all(floe => floe.ridges.all(ridge => ridge.distance_to(floe.spot_of(point)) >= reach))
-}
-
-fn have_room(plan: Plan, penguin: Int, other: Int) -> Bool {
-  distance(plan.point_of(:penguin(penguin)), plan.point_of(:penguin(other))) >= 2.0 * penguin_radius
 }

@@ -1,11 +1,11 @@
 // What can bar a swimmer's way out, and where along a rim it begins or ceases to. This only
 // suggests places to try. Whether one is free is for landing.stet to judge.
-import ./family { Perch, penguin_radius }
+import ./family { Perch }
 import ./floe { Floe }
 import ./geometry { Segment, Side, Vector }
 import ./lagoon { Lagoon, shore }
 import ./landing { inland_step, swimming_room }
-import ./slide { ridge_half_width }
+import ./room { penguin_clearance, ridge_clearance }
 
 // A place right at a limit could be rounded either way, so it's tried this far to each side.
 const hair = 0.001
@@ -17,12 +17,12 @@ pub type Barriers { in_water: List<Barrier>, on_ice: List<Barrier> }
 
 pub fn Barriers.new(lagoon: Lagoon, others: [Perch]) -> Barriers {
   var in_water = lagoon.rocks.map(rock => disc(rock.center, rock.radius + swimming_room))
-  var on_ice = others.map(other => disc(other.point(lagoon.floes), 2.0 * penguin_radius))
+  var on_ice = others.map(other => disc(other.point(lagoon.floes), penguin_clearance))
   for side in shore.sides { in_water.push(Barrier { shape: side.segment }) }
   for floe in lagoon.floes {
     for side in floe.outline.sides { in_water.push(Barrier { shape: placed(floe, side.segment) }) }
     for ridge in floe.ridges {
-      on_ice.push(Barrier { shape: placed(floe, ridge), reach: penguin_radius + ridge_half_width })
+      on_ice.push(Barrier { shape: placed(floe, ridge), reach: ridge_clearance })
     }
   }
 

@@ -6,7 +6,7 @@ import ./floe { Floe, tick_seconds }
 import ./geometry { Vector, distance }
 import ./jam { ease, is_jammed }
 import ./lagoon { Lagoon }
-import ./landing { Landing, nearest_free_landing, penguin_fits }
+import ./landing { Landing, fits_fully_on_all_floes, nearest_free_landing }
 import ./slide { Slide, Stop }
 
 // The currents run for this long after each launch, so the ice waits while the player thinks.
@@ -59,21 +59,31 @@ pub type Game {
   claim if @motion is :swimming(_, goal) | :climbing(_, goal) {
     0 <= @mover < @penguins.size
       and (identical(goal.perch, @penguins[@mover].perch)
-        or has_room(@lagoon.floes, @penguins, @mover, goal.perch))
+        or perch_fits_fully_on_all_floes(@lagoon.floes, @penguins, @mover, goal.perch))
   }
 
-spec fn has_room(floes: [Floe], family: [Penguin], swimmer: Int, perch: Perch) -> Bool {
+spec fn perch_fits_fully_on_all_floes(
+  floes: [Floe],
+  family: [Penguin],
+  swimmer: Int,
+  perch: Perch,
+) -> Bool {
   if not (0 <= perch.floe < floes.size) { return false }
   point = perch.point(floes)
   (every i, other in family {
     i == swimmer
       or (0 <= other.perch.floe < floes.size
         and distance(other.perch.point(floes), point) >= 2.0 * penguin_radius)
-  }) and penguin_fits(floes, [], point)
+  }) and fits_fully_on_all_floes(floes, [], point)
 }
 
-// To within 3 units, that is. A penguin is 34 wide, and a ridge is 16.
-spec fn is_clear_on_its_floe(floes: [Floe], family: [Penguin], mover: Int, perch: Perch) -> Bool {
+// A graze is up to 3 units deep. A penguin is 34 wide, and a ridge is 16.
+spec fn perch_fits_with_graze_on_own_floe(
+  floes: [Floe],
+  family: [Penguin],
+  mover: Int,
+  perch: Perch,
+) -> Bool {
   Perch { floe, spot } = perch
   0 <= floe < floes.size
     and (every ridge in floes[floe].ridges { not (ridge.distance_to(spot) < 22.0) })
@@ -231,8 +241,8 @@ pub fn Game.tick(edit self) -> Event? {
   // Nobody takes a new spot inside a ridge or penguin of that floe, whether by a slide or a swim.
   claim every i, penguin in @penguins {
     identical(penguin.perch, (old @penguins)[i].perch)
-      or is_clear_on_its_floe(old @lagoon.floes, old @penguins, i, penguin.perch)
-      or has_room(old @lagoon.floes, old @penguins, i, penguin.perch)
+      or perch_fits_with_graze_on_own_floe(old @lagoon.floes, old @penguins, i, penguin.perch)
+      or perch_fits_fully_on_all_floes(old @lagoon.floes, old @penguins, i, penguin.perch)
   }
 
   // However the ice moves, the rest of the family keeps its footing.
@@ -338,12 +348,12 @@ proof fn fits_means_room(
 ) {
   require 0 <= perch.floe < floes.size
   require every other in others { 0 <= other.floe < floes.size }
-  require penguin_fits(floes, others, perch.point(floes))
+  require fits_fully_on_all_floes(floes, others, perch.point(floes))
   require every i, penguin in family {
     i == swimmer or any other in others { identical(other, penguin.perch) }
   }
 
-  claim has_room(floes, family, swimmer, perch)
+  claim perch_fits_fully_on_all_floes(floes, family, swimmer, perch)
 }
 
 fn after_stroke(point: Vector, landing: Landing) -> Motion {

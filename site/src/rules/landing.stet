@@ -4,7 +4,7 @@ import ./family { Perch, penguin_radius }
 import ./floe { Floe }
 import ./geometry { Side, Vector, distance }
 import ./lagoon { Lagoon, shore }
-import ./slide { ridge_half_width }
+import ./room { overlaps_nothing_on_any_floe, ridge_half_width }
 
 pub const inland_step = penguin_radius + 5.0
 pub const swimming_room = 10.0
@@ -60,16 +60,16 @@ fn Landing.is_free(self, lagoon: Lagoon, others: [Perch]) -> Bool {
       and not (any rock in lagoon.rocks {
         distance(rock.center, @water) < rock.radius + swimming_room
       })
-      and penguin_fits(floes, others, @edge)
-      and penguin_fits(floes, others, standing))
+      and fits_fully_on_all_floes(floes, others, @edge)
+      and fits_fully_on_all_floes(floes, others, standing))
 
   is_open_water(lagoon, @water)
-    and has_room_at(lagoon, others, @edge)
-    and has_room_at(lagoon, others, @perch.point(lagoon.floes))
+    and overlaps_nothing_on_any_floe(lagoon.floes, others, @edge)
+    and overlaps_nothing_on_any_floe(lagoon.floes, others, @perch.point(lagoon.floes))
 }
 
 // A penguin at this point overlaps no other, and no ridge of any floe.
-pub spec fn penguin_fits(floes: [Floe], others: [Perch], point: Vector) -> Bool {
+pub spec fn fits_fully_on_all_floes(floes: [Floe], others: [Perch], point: Vector) -> Bool {
   (every other in others { distance(other.point(floes), point) >= 2.0 * penguin_radius })
     and every floe in floes {
       every ridge in floe.ridges {
@@ -82,15 +82,6 @@ fn is_open_water(lagoon: Lagoon, point: Vector) -> Bool {
   shore.contains(point)
     and lagoon.floe_at(point) is none
     and not lagoon.has_rock_near(point, swimming_room)
-}
-
-fn has_room_at(lagoon: Lagoon, others: [Perch], point: Vector) -> Bool {
-  others.all(other => distance(other.point(lagoon.floes), point) >= 2.0 * penguin_radius)
-    and lagoon.floes.all(floe => is_clear_of_ridges(floe, floe.spot_of(point)))
-}
-
-fn is_clear_of_ridges(floe: Floe, spot: Vector) -> Bool {
-  floe.ridges.all(ridge => ridge.distance_to(spot) >= penguin_radius + ridge_half_width)
 }
 
 // The nearest free place on a side is either its nearest point, or an end of a free stretch.

@@ -4,14 +4,12 @@ import ./floe { Floe, tick_seconds }
 import ./geometry { Segment, Vector, distance }
 import ./lagoon { Lagoon, shore }
 import ./momentum { Momentum }
-
-pub const ridge_half_width = 8.0
+import ./room {
+  overlaps_past_graze_on_own_floe, penguin_clearance, ridge_clearance, ridge_half_width,
+}
 
 // A penguin skims over water for this long, so a faster one clears a wider gap.
 pub const skim_ticks = 32
-
-// A penguin can stand this far inside a ridge or another penguin, and no further.
-const deepest_graze = 3.0
 
 pub data Slide { point: Vector, velocity: Vector, momentum: Momentum, ticks_over_water: Size = 0 }
 
@@ -55,11 +53,11 @@ pub fn Slide.advance(edit self, lagoon: Lagoon, others: [Perch]) -> Stop? {
   claim if result is some(stop) {
     match stop.perch {
       none => not @is_over_ice(floes)
-        or (lagoon.floe_at(@point) is some(floe) and @is_wedged_on(floes, floe, others))
+        or (lagoon.floe_at(@point) is some(floe) and @is_past_graze_on_floe(floes, floe, others))
       some(Perch { floe, spot }) => 0 <= floe < floes.size
         and floes[floe].covers(@point)
         and identical(spot, floes[floe].spot_of(@point))
-        and not @is_wedged_on(floes, floe, others)
+        and not @is_past_graze_on_floe(floes, floe, others)
     }
   }
 
@@ -77,12 +75,7 @@ pub fn Slide.advance(edit self, lagoon: Lagoon, others: [Perch]) -> Stop? {
   claim if result is some(stop) { stop.hit is not none or stop.perch is none }
 
   if @next_hit(lagoon.floes, others) is some(found) {
-    var perch: Perch? = none
-    if lagoon.floe_at(@point) is some(floe) and not @is_wedged_on(lagoon.floes, floe, others) {
-      perch = Perch { floe, spot: lagoon.floes[floe].spot_of(@point) }
-    }
-
-    return Stop { point: @point, hit: found, perch }
+    return Stop { point: @point, hit: found, perch: @footing(lagoon, others) }
   }
 
   @point += @velocity * tick_seconds
@@ -98,11 +91,10 @@ pub fn Slide.advanced(self, lagoon: Lagoon, others: [Perch]) -> (Slide, Stop?) {
 }
 
 // A slide that began on the rim may have been inside the next floe's ridge or penguin all along.
-fn Slide.is_wedged_on(self, floes: [Floe], floe: Int, others: [Perch]) -> Bool {
-  spot = floes[floe].spot_of(@point)
-  reach = penguin_radius - deepest_graze
-  floes[floe].ridges.any(ridge => ridge.distance_to(spot) < reach + ridge_half_width)
-    or others.any(it => it.floe == floe and distance(it.spot, spot) < reach + penguin_radius)
+fn Slide.footing(self, lagoon: Lagoon, others: [Perch]) -> Perch? {
+  floe = try lagoon.floe_at(@point)
+  perch = Perch { floe, spot: lagoon.floes[floe].spot_of(@point) }
+  if overlaps_past_graze_on_own_floe(lagoon.floes, others, perch) { none } else { perch }
 }
 
 fn Slide.is_sinking(self, lagoon: Lagoon) -> Bool {
@@ -115,14 +107,13 @@ fn Slide.is_sinking(self, lagoon: Lagoon) -> Bool {
 fn Slide.next_hit(self, floes: [Floe], others: [Perch]) -> Hit? {
   for other in others {
     body = Segment { from: other.spot, to: other.spot }
-    if @runs_into(floes[other.floe], body, 2.0 * penguin_radius) {
+    if @runs_into(floes[other.floe], body, penguin_clearance) {
       return Hit { obstacle: :penguin, floe: other.floe }
     }
   }
 
-  reach = penguin_radius + ridge_half_width
   floes
-    .find_where(floe => floe.ridges.any(ridge => @runs_into(floe, ridge, reach)))
+    .find_where(floe => floe.ridges.any(ridge => @runs_into(floe, ridge, ridge_clearance)))
     .map(floe => Hit { obstacle: :ridge, floe })
 }
 
@@ -137,6 +128,15 @@ fn Slide.runs_into(self, floe: Floe, shape: Segment, reach: F64) -> Bool {
 
 spec fn Slide.is_over_ice(self, floes: [Floe]) -> Bool {
   any floe in floes { floe.covers(@point) }
+}
+
+// A graze is up to 3 units deep. A penguin is 34 wide, and a ridge is 16.
+spec fn Slide.is_past_graze_on_floe(self, floes: [Floe], floe: Int, others: [Perch]) -> Bool {
+  require 0 <= floe < floes.size
+
+  spot = floes[floe].spot_of(@point)
+  (any ridge in floes[floe].ridges { ridge.distance_to(spot) < 22.0 })
+    or any other in others { other.floe == floe and distance(other.spot, spot) < 31.0 }
 }
 
 spec fn Slide.meets_ridge(self, floe: Floe) -> Bool {
