@@ -1,10 +1,10 @@
 // What the editor can do to a plan. The limits are on the plan's type, so no edit gets past them.
 import ../rules/family { Member }
 import ../rules/geometry { distance }
-import ../rules/lagoon { middle }
+import ../rules/lagoon { east_shore, middle, south_shore }
 import ./plan {
-  Boulder, Compass, Piece, Plan, Plate, Stand, at, east_shore, fewest_floes, fewest_penguins,
-  is_floe_size, most_floes, most_rocks, south_shore,
+  Boulder, Compass, Piece, Plan, Plate, Stand, at, fewest_floes, fewest_penguins, is_floe_size,
+  most_floes, most_rocks,
 }
 import ./trouble { troubles }
 

@@ -5,7 +5,7 @@ import ../rules/family { Member, Penguin, Perch }
 import ../rules/floe { Floe }
 import ../rules/game { Game }
 import ../rules/geometry { Outline, Segment, Vector, direction, xy }
-import ../rules/lagoon { Current, Lagoon }
+import ../rules/lagoon { Current, Lagoon, east_shore, south_shore }
 
 pub table Sky | title: Str {
   day         | "Morning"
@@ -17,8 +17,6 @@ pub table Sky | title: Str {
 pub type Compass = e | se | s | sw | w | nw | n | ne
 
 // A piece's center stays in the lagoon, where it can be reached.
-pub const east_shore = 1200
-pub const south_shore = 680
 pub type Across = Int where 0 <= it <= east_shore
 pub type Down = Int where 0 <= it <= south_shore
 
@@ -81,7 +79,10 @@ fn inland(corner: Vector) -> Vector { corner - corner.normalize_or_zero() * ridg
 
 pub fn at(x: Int, y: Int) -> Vector { xy(F64(x), F64(y)) }
 
-const current = Current { path: Segment { from: xy(0, 340), to: xy(1200, 340) }, reach: 90 }
+const current = Current {
+  path: Segment { from: at(0, south_shore / 2), to: at(east_shore, south_shore / 2) },
+  reach: 90,
+}
 
 pub fn Plan.lagoon(self) -> Lagoon {
   Lagoon {

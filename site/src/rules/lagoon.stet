@@ -4,8 +4,11 @@ import ./floe { Floe, tick_seconds }
 import ./geometry { Outline, Segment, Vector, distance, xy }
 import ./momentum { Momentum }
 
-pub const width = 1200.0
-pub const height = 680.0
+// The lagoon runs from 0 to these. A plan is laid out in whole numbers, and the physics in floats.
+pub const east_shore = 1200
+pub const south_shore = 680
+pub const width = F64(east_shore)
+pub const height = F64(south_shore)
 pub const middle = xy(width / 2.0, height / 2.0)
 
 // Beyond this is slush, which stops a floe but won't carry a penguin.
