@@ -14,6 +14,7 @@ import ./my_levels
 import ./play
 import ./progress
 import ./result { Result }
+import ./result_layout
 import ./rules/score { Bests }
 import ./stage { Stage }
 
@@ -57,6 +58,6 @@ view Page() {
     if @overlay == :levels { <LevelPicker on.close={@overlay = none}/> }
     if @overlay == :help { <Help on.close={@overlay = none}/> }
     <dialog.ConfirmDialog/>
-    <toasts.ToastList style.--card-height="{stage.card_height}px"/>
+    <toasts.ToastList style.--card-height="{result_layout.card_height}px"/>
   </main>
 }

@@ -4,9 +4,10 @@ import ./editor/editor
 import ./levels/levels { levels }
 import ./picture/layout { Span }
 import ./play
-import ./stage
+import ./result_layout
 import ./stars { Stars }
 import ./rules/score { stars_for }
+import ./viewport
 import ./words { describe_result, describe_trial }
 
 // In pixels.
@@ -17,12 +18,12 @@ const open_dialog = "dialog[open]"
 pub view Result(on.browse) {
   // The card's height depends on the window, the font and the sentence.
   task measure {
-    restart on stage.window_size
+    restart on viewport.size
 
     await next_draw()
     card = page.rect("#card") else return
     room = page.rect("#card-room") else return
-    stage.make_room_for_card(card.height.ceil().to_int_clamped() + gap_to_family, Span {
+    result_layout.make_room_for_card(card.height.ceil().to_int_clamped() + gap_to_family, Span {
       from: room.y.to_int_clamped(),
       to: (room.y + room.height).to_int_clamped(),
     })
@@ -34,7 +35,7 @@ pub view Result(on.browse) {
     Window.focus("onward")
   }
 
-  <div id="card-room" class.high={stage.layout.is_card_high}>
+  <div id="card-room" class.high={result_layout.is_card_high}>
     <section class="glass result" id="card" aria-label="Result">
       <div class="heading">
         if play.course.par() is some(par) { <Stars count={stars_for(play.game.turns(), par)}/> }

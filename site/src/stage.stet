@@ -6,15 +6,15 @@ import ./editor/wording { describe_plan }
 import ./feedback
 import ./play
 import ./pointer
+import ./result_layout
+import ./viewport
 import ./words { describe_lagoon }
 import ./picture/backdrop { draw_backdrop }
-import ./picture/camera { Camera }
 import ./picture/guide { draw_chosen_ring, draw_guide, draw_sample_drag }
 import ./picture/ice { draw_ice }
-import ./picture/layout { Layout, Span, arrange, shift_into }
 import ./picture/palette { palette_of }
 import ./picture/pen { Pen }
-import ./picture/penguins { draw_penguins, family_spans }
+import ./picture/penguins { draw_penguins }
 import ./picture/sea { draw_sea, draw_snowfall }
 import ./picture/sketch { draw_sketch }
 import ./rules/geometry { xy }
@@ -25,46 +25,19 @@ const sharpest_ratio = 2.0
 // A hidden tab gets no frames, so a long gap counts as a short one.
 const longest_frame_seconds = 0.25
 
-pub var window_size = Window.size()
-live centered = Camera(@window_size.0, @window_size.1)
-pub live is_turned = @centered.is_turned
-
-// The result card's height, and the part of the window that it shares with the family.
-var card: (Size, Span)? = none
-pub live card_height = if @card is some((height, _)) { height } else { 0 }
-
-// After a win, the card and the lagoon are placed for where the family will be once the ice stops.
-live family = family_spans(@centered, play.ending)
-
-pub live layout = if @card is some((height, room)) {
-  arrange(@family.1, room, height)
-} else {
-  Layout {}
-}
-
 live camera = if play.is_won and not editor.is_open {
-  across = shift_into(@family.0, Span { from: 0, to: @window_size.0 })
-  Camera { ..@centered, shift: xy(F64(across), F64(@layout.shift)) }
+  result_layout.camera
 } else {
-  @centered
+  viewport.centered
 }
 
 live sky = if editor.is_open { editor.plan.sky } else { play.course.plan().sky }
 live palette = palette_of(@sky)
 
-pub fn make_room_for_card(height: Size, room: Span) { @card = (height, room) }
-
-task follow_window {
-  loop {
-    await Window.wait_for(["resize"])
-    @window_size = Window.size()
-  }
-}
-
 pub view Stage() {
   // A new key replaces the canvas, so it's painted again.
   <canvas
-    key="{@window_size.0} {@window_size.1} {@camera.shift.x} {@camera.shift.y} {@sky.name}"
+    key="{viewport.size.width} {viewport.size.height} {@camera.shift.x} {@camera.shift.y} {@sky.name}"
     aria-hidden="true"
     on.mount={paint_backdrop(element)}
   ></canvas>

@@ -1,6 +1,6 @@
 // The whole editor can be worked from the keyboard.
 import widgets/shortcuts { Command, Listener }
-import ../stage
+import ../viewport
 import ./dragging
 import ./editor { size_step }
 
@@ -41,7 +41,7 @@ pub fn press(event: KeyEvent) {
   dragging.cancel()
   match order {
     // When the lagoon is turned, east is down the screen.
-    :nudge(right, down) if stage.is_turned => editor.make(:move(editor.chosen, down, -right))
+    :nudge(right, down) if viewport.is_turned => editor.make(:move(editor.chosen, down, -right))
     :nudge(right, down) => editor.make(:move(editor.chosen, right, down))
     :next_piece => {
       pieces = editor.plan.pieces()

@@ -3,7 +3,7 @@
 import icons { Icon }
 import ../levels/edits { Edit }
 import ../levels/plan { Compass }
-import ../stage
+import ../viewport
 import ./editor { size_step }
 import ./wording { name_of }
 
@@ -35,7 +35,7 @@ pub view PieceControls() {
     @opened = :main
   }
 
-  <div class="piece showing-{@row.name}" class.turned={stage.is_turned} tabindex="-1">
+  <div class="piece showing-{@row.name}" class.turned={viewport.is_turned} tabindex="-1">
     <button class="ghost" id="back" aria-label="Back" on.click={go_back()}>
       <Icon name={icons.chevron_left}/>
     </button>

@@ -5,6 +5,8 @@ pub data Span { from: Int, to: Int }
 
 pub fn Span.size(self) -> Int { @to - @from }
 
+pub data Extent { across: Span, down: Span }
+
 // The shortest move that brings a span inside a room. If it's too large, its start is kept in view.
 pub fn shift_into(span: Span, room: Span) -> Int {
   claim if span.size() <= room.size() {

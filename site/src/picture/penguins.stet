@@ -7,7 +7,7 @@ import ../rules/geometry { xy }
 import ../rules/slide { Slide, skim_ticks }
 import ./camera { Camera }
 import ./figure { Pose, draw_head, draw_prone, draw_upright }
-import ./layout { Span }
+import ./layout { Extent, Span }
 import ./pen { Pen, angle_of, fill_oval, placed }
 
 const shadow = "rgb(20 60 110 / 0.22)"
@@ -15,12 +15,15 @@ const shadow = "rgb(20 60 110 / 0.22)"
 // How far the largest penguin reaches as it cheers: left and up, and then right and down.
 const cheering_reach = [xy(-44, -69), xy(44, 17)]
 
-// The pixels that the cheering family takes up, across the window and then down it.
-pub fn family_spans(camera: Camera, game: Game) -> (Span, Span) {
+// The pixels that the cheering family takes up.
+pub fn family_extent(camera: Camera, game: Game) -> Extent {
   corners = List
     .filled_by(game.penguins.size, i => camera.pixel_of(game.point_of(i)))
     .flat_map(feet => cheering_reach.map(reach => feet + reach * camera.scale))
-  (span_of(corners.map(corner => corner.x)), span_of(corners.map(corner => corner.y)))
+  Extent {
+    across: span_of(corners.map(corner => corner.x)),
+    down: span_of(corners.map(corner => corner.y)),
+  }
 }
 
 fn span_of(places: [F64]) -> Span {
