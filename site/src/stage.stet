@@ -1,23 +1,16 @@
-// The canvases, which fill the window, and the loop that keeps them up to date.
+// The canvases, which fill the window, and the loop that keeps them up to date. The game and the
+// editor share them, so that going from one to the other doesn't blank the picture.
 import browser
-import ./editor/dragging
 import ./editor/editor
-import ./editor/wording { describe_plan }
-import ./feedback
-import ./play
-import ./pointer
-import ./result_layout
-import ./viewport
-import ./words { describe_lagoon }
+import ./editor/editor_screen
+import ./game_screen
 import ./picture/backdrop { draw_backdrop }
-import ./picture/guide { draw_chosen_ring, draw_guide, draw_sample_drag }
-import ./picture/ice { draw_ice }
 import ./picture/palette { palette_of }
 import ./picture/pen { Pen }
-import ./picture/penguins { draw_penguins }
-import ./picture/sea { draw_sea, draw_snowfall }
-import ./picture/sketch { draw_sketch }
+import ./play
 import ./rules/geometry { xy }
+import ./screen { Gesture }
+import ./viewport
 
 // More pixels than this cost time, and nobody can see them.
 const sharpest_ratio = 2.0
@@ -25,14 +18,21 @@ const sharpest_ratio = 2.0
 // A hidden tab gets no frames, so a long gap counts as a short one.
 const longest_frame_seconds = 0.25
 
-live camera = if play.is_won and not editor.is_open {
-  result_layout.camera
-} else {
-  viewport.centered
+live look = if editor.is_open { editor_screen.look } else { game_screen.look }
+live camera = @look.camera
+live sky = @look.sky
+
+fn handle_pointer(gesture: Gesture, event: PointerEvent) {
+  if editor.is_open {
+    editor_screen.handle_pointer(gesture, event)
+  } else {
+    game_screen.handle_pointer(gesture, event)
+  }
 }
 
-live sky = if editor.is_open { editor.plan.sky } else { play.course.plan().sky }
-live palette = palette_of(@sky)
+fn draw(pen: Pen, seconds: F64) {
+  if editor.is_open { editor_screen.draw(pen, seconds) } else { game_screen.draw(pen, seconds) }
+}
 
 pub view Stage() {
   // A new key replaces the canvas, so it's painted again.
@@ -45,18 +45,12 @@ pub view Stage() {
     id="lagoon"
     tabindex="-1"
     role="img"
-    aria-label={
-      if editor.is_open { describe_plan(editor.plan) } else { describe_lagoon(play.game) }
-    }
-    class.grabbable={editor.is_open or pointer.is_over_penguin}
-    on.pointerdown={
-      if editor.is_open { dragging.press(event, @camera) } else { pointer.press(event, @camera) }
-    }
-    on.pointermove={
-      if editor.is_open { dragging.move(event, @camera) } else { pointer.move(event, @camera) }
-    }
-    on.pointerup={if editor.is_open { dragging.release(event) } else { pointer.release(event) }}
-    on.pointercancel={if editor.is_open { dragging.cancel() } else { pointer.cancel() }}
+    aria-label={@look.description}
+    class.grabbable={@look.is_grabbable}
+    on.pointerdown={handle_pointer(:press, event)}
+    on.pointermove={handle_pointer(:move, event)}
+    on.pointerup={handle_pointer(:release, event)}
+    on.pointercancel={handle_pointer(:cancel, event)}
     on.mount={await animate(element)}
   ></canvas>
 }
@@ -64,7 +58,7 @@ pub view Stage() {
 fn paint_backdrop(canvas: HTMLCanvasElement) {
   pen = canvas.get_context("2d") else return
   prepare(pen)
-  draw_backdrop(pen, @camera, @palette)
+  draw_backdrop(pen, @camera, palette_of(@sky))
 }
 
 fn animate(canvas: HTMLCanvasElement) {
@@ -75,39 +69,10 @@ fn animate(canvas: HTMLCanvasElement) {
 
     // For someone who has asked for less motion, the scenery's clock stands still.
     is_calm = Window.matches_media("(prefers-reduced-motion: reduce)")
-    seconds = if is_calm { 0.0 } else { last_frame / 1000.0 }
-    if editor.is_open { draw_draft(pen, seconds) } else { draw_scene(pen, seconds) }
+    draw(pen, if is_calm { 0.0 } else { last_frame / 1000.0 })
     now = await Window.next_frame()
     play.advance(min((now - last_frame) / 1000.0, longest_frame_seconds))
     last_frame = now
-  }
-}
-
-fn draw_scene(pen: Pen, seconds: F64) {
-  draw_sea(pen, @camera, @sky, play.game.lagoon.currents, seconds)
-  feedback.effects.draw(pen, @camera, :water)
-  draw_ice(pen, @camera, @palette, play.game.lagoon, seconds)
-  feedback.effects.draw(pen, @camera, :ice)
-  if play.game.can_launch() { draw_aiming(pen, seconds) }
-  draw_penguins(pen, @camera, play.game, seconds)
-  feedback.effects.draw(pen, @camera, :penguins)
-  draw_snowfall(pen, @camera, seconds)
-}
-
-fn draw_draft(pen: Pen, seconds: F64) {
-  draw_sea(pen, @camera, @sky, editor.lagoon.currents, seconds)
-  draw_ice(pen, @camera, @palette, editor.lagoon, seconds)
-  draw_sketch(pen, @camera, editor.plan, editor.lagoon, editor.troubles, editor.chosen, seconds)
-  draw_snowfall(pen, @camera, seconds)
-}
-
-fn draw_aiming(pen: Pen, seconds: F64) {
-  draw_chosen_ring(pen, play.game, play.chosen, seconds)
-  if play.outlook is some(outlook) {
-    draw_guide(pen, @camera, play.game, outlook)
-  } else if play.course == :numbered(0) and play.game.turns() == 0 {
-    sample = play.course.hints()[0]
-    draw_sample_drag(pen, play.game.point_of(sample.penguin), sample.direction(), seconds)
   }
 }
 
