@@ -3,6 +3,7 @@ import router
 import widgets/dialog
 import widgets/toasts
 import ./bars { LaunchBar, TopBar }
+import ./copy_link
 import ./editor/controls { EditorBars }
 import ./editor/editor
 import ./editor/hotkeys
@@ -18,7 +19,7 @@ import ./result_layout
 import ./rules/score { Bests }
 import ./stage { Stage }
 
-with links.Copier = links.BrowserCopier {}
+with copy_link.Copier = copy_link.BrowserCopier {}
 
 // No level is deleted without a yes.
 claim before my_levels.remove(_) { dialog.confirm returned true }

@@ -1,4 +1,3 @@
-// Deleting one of My levels, and what becomes of a game on it, in this tab or another.
 import test_tabs { css }
 import ./helpers {
   delete_made, follow_hint, link_to, listed, open_game, pick_level, pick_made, rename_made, settle,

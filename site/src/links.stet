@@ -12,19 +12,6 @@ const prefix = "level="
 
 pub fn whole_link(design: Design) -> Text { "{window.origin}/#{prefix}{code_of(design)}" }
 
-// The clipboard is behind this so that a test can refuse, as a browser may.
-pub port Copier {
-  write(text: Str) within forever -> copied | refused
-}
-
-pub data BrowserCopier {}
-
-pub BrowserCopier is Copier {
-  fn write(self, text: Str) -> Copier.write {
-    if await Clipboard.write(text) { :copied } else { :refused }
-  }
-}
-
 // Returns whether the address held a level, which is then open.
 pub fn follow() -> Bool {
   fragment = router.fragment()
