@@ -1,6 +1,5 @@
 // The draft, and what the player can do to it.
 import storage
-import extra/undo
 import ../levels/draft { Draft, after_typing }
 import ../levels/edits { Addition, Edit, allows, edited, piece_for }
 import ../levels/levels { levels }
@@ -10,6 +9,7 @@ import ../levels/trouble
 import ../my_levels
 import ../play
 import ../rules/aim { Aim }
+import ./steps { Steps }
 
 pub const size_step = 10
 
@@ -31,17 +31,15 @@ pub live can_save = @par is not none and not is_blank(@draft.title)
 // This is false during a trial, which has the game's own screen.
 pub var is_open = false
 
-var history = undo.History<Draft>.new()
-pub live can_undo = @history.can_undo()
-
-// A burst of typing is one step for Undo.
-var is_typing = false
+var steps = Steps()
+pub live can_undo = @steps.can_undo()
 
 // Undo or Remove may take away the piece that was chosen.
 var choice = Piece.floe(0)
 pub live chosen = if @draft.plan.pieces().has(@choice) { @choice } else { Piece.floe(0) }
 
-// The move that a drag would make if it ended now.
+// The move that a drag would make if it ended now. It's of the chosen piece on this layout, so it's
+// canceled by whatever could change either, and by closing the editor.
 var pull: Edit? = none
 
 // What's on the screen.
@@ -49,10 +47,17 @@ pub live plan = if @pull is some(move) { edited(@draft.plan, move) } else { @dra
 pub live lagoon = @plan.lagoon()
 pub live troubles = trouble.troubles(@plan)
 
+// This changes the draft that's on the screen. The slot's own `change` would change the one that
+// was last saved, which may be another.
+fn change_draft(change: fn(edit Draft)) {
+  var next = copy @draft
+  change(edit next)
+  @stored.set(next)
+}
+
 fn start_afresh() {
-  @history.clear()
-  @is_typing = false
-  @pull = none
+  @steps = Steps()
+  cancel_pull()
 }
 
 // Replaces the draft with a copy of the open level's start.
@@ -77,7 +82,7 @@ pub fn leave() {
 
 fn close() {
   @is_open = false
-  @pull = none
+  cancel_pull()
   Window.focus("lagoon")
 }
 
@@ -89,10 +94,7 @@ pub fn try_it() {
 
 pub fn record_win(tried: Plan, launches: [Aim]) {
   // Another tab may have changed the draft meanwhile.
-  if tried != @draft.plan { return }
-  var next = copy @draft
-  next.record_win(launches)
-  @stored.set(next)
+  if tried == @draft.plan { change_draft(it => it.record_win(launches)) }
 }
 
 // Returns the level's place in My levels, or none if the draft isn't ready.
@@ -110,19 +112,17 @@ pub fn has_unsaved_draft() -> Bool {
 
 pub fn choose(piece: Piece) {
   @choice = piece
-  @pull = none
+  cancel_pull()
 }
 
 pub fn can(change: Edit) -> Bool { allows(@draft.plan, change) }
 
 pub fn make(change: Edit) {
-  @pull = none
-  var next = copy @draft
-  next.rearrange(edited(@draft.plan, change))
-  if next == @draft { return }
-  @history.record(@draft)
-  @is_typing = false
-  @stored.set(next)
+  cancel_pull()
+  layout = edited(@draft.plan, change)
+  if layout == @draft.plan { return }
+  @steps.record_edit(@draft)
+  change_draft(it => it.rearrange(layout))
 }
 
 pub fn add(addition: Addition) {
@@ -142,20 +142,14 @@ pub fn cancel_pull() { @pull = none }
 pub fn retitle(typed: Str) {
   title = after_typing(@draft.title, typed)
   if title == @draft.title { return }
-  if not @is_typing { @history.record(@draft) }
-  @is_typing = true
-  var next = copy @draft
-  next.retitle(title)
-  @stored.set(next)
+  @steps.record_typing(@draft)
+  change_draft(it => it.retitle(title))
 }
 
-pub fn stop_typing() { @is_typing = false }
+pub fn stop_typing() { @steps.end_typing() }
 
 pub fn take_back() {
-  @pull = none
-  @is_typing = false
-  var earlier = copy @draft, next = copy @draft
-  if not @history.undo(edit earlier) { return }
-  next.go_back_to(earlier)
-  @stored.set(next)
+  cancel_pull()
+  earlier = @steps.take_back(@draft) else return
+  change_draft(it => it.go_back_to(earlier))
 }
