@@ -2,8 +2,9 @@
 import storage
 import ./kept
 import ./levels/entry { Entry, Playable }
-import ./levels/made { Design, Made, Title }
+import ./levels/made { Design, Made }
 import ./levels/shelf { Listing, Shelf }
+import ./levels/title { Title }
 import ./unsaved
 
 live shelf = storage.slot("my_levels", Shelf(), shows_notice: false)

@@ -1,10 +1,9 @@
 // The button that renames one of My levels, and the dialog that asks for the title.
-import browser
 import widgets/dialog
-import ./levels/draft { after_typing }
 import ./levels/entry { Entry }
-import ./levels/made { Title, longest_title }
+import ./levels/title { Title, longest_title }
 import ./my_levels
+import ./title_field { TitleField }
 
 pub view Rename(id: HtmlName, entry: Entry) {
   var is_asking = false
@@ -23,7 +22,6 @@ pub view Rename(id: HtmlName, entry: Entry) {
 }
 
 view TitleDialog(entry: Entry, on.close) {
-  // As a plain Text, it lets the field's handler hear a title that's too long, and turn it down.
   var typed: Text = my_levels.title_of(entry)
   live title = Title.of(@typed)
   live is_taken = @title is some(title) and my_levels.is_taken(entry, title)
@@ -37,13 +35,12 @@ view TitleDialog(entry: Entry, on.close) {
     <form on.submit={confirm()}>
       <label>
         "Title"
-        <input
+        <TitleField
           autofocus
-          autocomplete="off"
+          starts_selected={true}
           aria-describedby="title-advice"
-          value={@typed}
-          on.input={@typed = after_typing(@typed, value)}
-          on.mount={element.select()}
+          title={@typed}
+          on.retitle={@typed = value}
         />
       </label>
       <small id="title-advice" role="status" class={if @is_taken { "danger" } else { "muted" }}>

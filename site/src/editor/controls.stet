@@ -3,16 +3,15 @@ import icons { Icon }
 import widgets/menus
 import ../bars { Tool }
 import ../levels/edits { Addition }
-import ../levels/made { highest_par, is_blank }
+import ../levels/made { highest_par }
+import ../levels/title { is_blank }
 import ../rules/family { Member }
+import ../title_field { TitleField }
 import ./editor
 import ./piece_controls { PieceControls }
 import ./wording { describe_troubles }
 
 live message = describe_troubles(editor.plan, editor.troubles, editor.chosen) else advice()
-
-// As a plain Text, it lets the field's handler hear a title that's too long, and turn it down.
-live title: Text = editor.draft.title
 
 fn advice() -> Text {
   if editor.is_unkept {
@@ -36,15 +35,14 @@ fn refuse_stray_undo(event: TextEvent) {
 pub view EditorBars(on.help, on.save: Int) {
   <header class="top-bar">
     <h1 class="sr-only">"Make a level"</h1>
-    <input
+    <TitleField
       class="glass"
       id="title"
       aria-label="Title"
       placeholder="Title"
-      autocomplete="off"
-      value={@title}
+      title={editor.draft.title}
       on.beforeinput={refuse_stray_undo(event)}
-      on.input={editor.retitle(value)}
+      on.retitle={editor.retitle(value)}
       on.blur={editor.stop_typing()}
     />
     <div class="glass steps">

@@ -1,10 +1,10 @@
 // The draft, and what the player can do to it.
 import storage
-import ../levels/draft { Draft, after_typing }
+import ../levels/draft { Draft }
 import ../levels/edits { Addition, Edit, allows, edited, piece_for }
 import ../levels/levels { levels }
-import ../levels/made { is_blank }
 import ../levels/plan { Piece, Plan }
+import ../levels/title { Typed, is_blank }
 import ../levels/trouble
 import ../my_levels
 import ../play
@@ -139,8 +139,7 @@ pub fn let_go() {
 
 pub fn cancel_pull() { @pull = none }
 
-pub fn retitle(typed: Str) {
-  title = after_typing(@draft.title, typed)
+pub fn retitle(title: Typed) {
   if title == @draft.title { return }
   @steps.record_typing(@draft)
   change_draft(it => it.retitle(title))

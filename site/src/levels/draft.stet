@@ -1,23 +1,9 @@
 // The level that's being made.
 import json { Json }
 import ../rules/aim { Aim }
-import ./made { Design, Made, Title, longest_title, par_of }
+import ./made { Design, Made, par_of }
 import ./plan { Plan }
-
-// A title may be blank while it's being typed.
-pub type Typed = Text where it.char_count() <= longest_title
-
-// A full title takes no more, and one that's pasted is cut short.
-pub fn after_typing(before: Str, typed: Str) -> Typed {
-  if typed.char_count() > longest_title and before.char_count() == longest_title { return before }
-  var title = ""
-  for c in typed.chars {
-    if title.char_count() == longest_title { break }
-    title.push_char(c)
-  }
-
-  title
-}
+import ./title { Title, Typed }
 
 // `win` has the launches of the best win on this very layout, or none at all.
 pub type Draft {

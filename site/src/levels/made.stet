@@ -1,23 +1,13 @@
 // A level that a player has made.
 import bytes { Bytes }
 import json { Json }
-import unicode
 import ../rules/aim { Aim }
 import ../rules/forecast { played, turns_to_win }
 import ./plan { Plan }
+import ./title { Title }
 import ./trouble { is_sound, troubles }
 
-pub const longest_title = 24
 pub const highest_par = 20
-
-// A title needs something that shows.
-pub fn is_blank(title: Str) -> Bool {
-  unicode
-    .trim_where(title, c => unicode.trim("{c}").is_empty() or unicode.is_default_ignorable(c))
-    .is_empty()
-}
-
-pub type Title = Text where it.char_count() <= longest_title, not is_blank(it)
 
 // What's kept and sent. Two levels are the same exactly when these are equal.
 pub data Design { title: Title, plan: Plan, par: Int, hints: List<Aim> }

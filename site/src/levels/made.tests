@@ -38,10 +38,3 @@ test "a win in 20 turns sets a par, and one in 21 doesn't" {
   expect turns_to_win(plan.start(), waste + [aim(0, 90, 1)]) == 21
   expect par_of(plan, waste + [aim(0, 90, 1)]) is none
 }
-
-test "a title has 1 to 24 characters, however many bytes they take, and something that shows" {
-  for title in ["a", " a ", "x".repeat(24), "🐧".repeat(24)] { expect Title.of(title) is not none }
-  for title in ["", "  ", "\t\n", "\u{a0}\u{3000}", "\u{200b} \u{feff}", "x".repeat(25)] {
-    expect Title.of(title) is none
-  }
-}

@@ -2,7 +2,8 @@
 // entry.stet says how a level is filed.
 import json { Json }
 import ./entry { Entry }
-import ./made { Design, Made, Title }
+import ./made { Design, Made }
+import ./title { Title }
 
 // If there's a `title`, it's shown and sent in place of the one that the level is filed under.
 pub data Standing { best: Int? = none, title: Title? = none, serial: Int = 0 }
