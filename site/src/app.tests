@@ -5,6 +5,17 @@ import ./rules/geometry { xy }
 
 with test_tabs
 
+test "README.md's first game goes as it says" {
+  tab = open_game()
+  expect text(tab, "#level") == "1. First Slide"
+  tab.click("Hint")
+  expect text(tab, "#message") == "Strength 9: Mabel will bring the family together."
+  tab.click("Launch")
+  settle()
+  expect tab.is_visible("All together!") and tab.name_of(css(".stars")) == "3 of 3 stars"
+  expect text(tab, "#result") == "1 turn, and nobody got wet. That's par."
+}
+
 test "on a phone the lagoon is turned, so Mabel is dragged down the screen" {
   tab = open_game(is_touch: true)
   tab.resize(340, 900)
