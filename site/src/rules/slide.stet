@@ -92,6 +92,10 @@ pub fn Slide.advanced(self, lagoon: Lagoon, others: [Perch]) -> (Slide, Stop?) {
 
 // A slide that began on the rim may have been inside the next floe's ridge or penguin all along.
 fn Slide.footing(self, lagoon: Lagoon, others: [Perch]) -> Perch? {
+  claim if result is some(Perch { floe, .. }) {
+    0 <= floe < lagoon.floes.size and lagoon.floes[floe].covers(@point)
+  }
+
   floe = try lagoon.floe_at(@point)
   perch = Perch { floe, spot: lagoon.floes[floe].spot_of(@point) }
   if overlaps_past_graze_on_own_floe(lagoon.floes, others, perch) { none } else { perch }
